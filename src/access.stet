@@ -2,6 +2,7 @@
 // museum, and may read all of its records. A statement takes each table from one of these
 // functions, so a handler can't write to one without the caller that it asks for.
 
+import error
 import json { Json }
 import keys
 import sql { Row }
@@ -9,6 +10,7 @@ import server/auth
 import server/http { SignedIn, Staff }
 import server/row_ids { Id }
 import server/tables
+import server/verbs
 
 // ## Callers
 // The library knows a role by its number, and takes the last for its `Staff`. Otherwise they have
@@ -38,6 +40,27 @@ pub fn sign_in(request: http.SignInRequest, admin_token: keys.Key) -> auth.SignI
   })
 }
 
+fn require_role(caller: SignedIn<Text>, role: Role) {
+  claim succeeds == (caller.role == Int(role))
+
+  if caller.role != Int(role) { fail error.forbidden("Only a {role} may do that.") }
+}
+
+pub check Conservator { pub account_id: Int }
+
+pub Conservator is verbs.Caller<Text> {
+  checks = ["conservator"]
+
+  fn admit(take by: SignedIn<Text>, _: (), edit _tx: verbs.NoDatabase) -> Conservator {
+    require_role(by, :conservator)
+    Conservator { account_id: account_id(by) }
+  }
+}
+
+fn account_id(caller: SignedIn<Text>) -> Int {
+  caller.id.to_int() else panic("sign_in names each caller by their account's number")
+}
+
 // ## Tables
 pub type Accounts {}
 
@@ -61,3 +84,12 @@ pub Objects is row_ids.Table {
 }
 
 pub fn objects_to_add(_: SignedIn<Text>) -> sql.Writable<Objects, sql.Everyone> { Objects.rows() }
+
+pub type MaterialNames {}
+MaterialNames is tables.Shared { name = "material" }
+
+pub fn materials() -> sql.Rows<MaterialNames> { MaterialNames.rows().read_only() }
+
+pub fn materials_for(_: Conservator) -> sql.Writable<MaterialNames, sql.Everyone> {
+  MaterialNames.rows()
+}

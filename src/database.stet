@@ -34,5 +34,6 @@ pub Migrations is db.Schema {
         create unique index object_by_number on object (lower(accession_number))
         """,
     ),
+    db.step("create_material", "create table material (name text primary key)"),
   ]
 }

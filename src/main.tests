@@ -53,3 +53,19 @@ test "an object can't be registered twice" {
     expect register(ann, "T.1921-4 ").status() == 400
   })
 }
+
+// ## Materials
+fn add_material(client: TestClient, name: Str) -> Reply {
+  client.post("/materials", json.object().text("name", name).finish())
+}
+
+test "only a conservator adds a material, and each has one spelling" {
+  with_server(() => {
+    (ann, con) = (hire("ann", :curator), hire("con", :conservator))
+    expect add_material(ann, "wool").status() == 403
+      and add_material(admin(), "wool").status() == 403
+    for name in ["wool", "oak", "wool"] { expect add_material(con, name).status() == 204 }
+    for name in ["Wool", "wool ", " ", ""] { expect add_material(con, name).status() == 400 }
+    expect ann.get("/materials").json_at("items") == `[{"name":"oak"},{"name":"wool"}]`
+  })
+}

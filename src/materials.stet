@@ -1,0 +1,38 @@
+// The museum's list of materials. Records may only name those on it, since an object that's kept
+// away from "wool" would otherwise be cleared beside one that's made of "wol".
+import error
+import json { Json }
+import sql { Row }
+import unicode
+import server/db { Page, Tx }
+import server/http { SignedIn }
+import server/owned
+import server/verbs { Verbs }
+import ./access { Conservator }
+import ./conditions { Material }
+
+pub fn add_routes(edit router: http.Router<Text>) {
+  router.read("GET /materials", list_materials)
+  router.change("POST /materials", add_material)
+}
+
+data Listed is Json, Row { name: Material }
+
+fn list_materials(_: SignedIn<Text>, paging: owned.Wanted<1000>) -> Page<Listed> {
+  db.page<Listed>(access.materials(), "name", paging.page())
+}
+
+// Adding one that's already on the list changes nothing.
+fn add_material(conservator: Conservator, edit tx: Tx, new: Listed) {
+  if new.name != unicode.name_key(new.name) {
+    fail error.with_field(
+      error.bad_request("must be in lower case, with no space around it"),
+      "name",
+    )
+  }
+
+  tx.execute("""
+    insert into {access.materials_for(conservator)} (name) values ({new.name})
+    on conflict do nothing
+    """)
+}
