@@ -83,6 +83,8 @@ pub Objects is row_ids.Table {
   fn column() -> row_ids.Column { Objects.whole().ids_in("id") }
 }
 
+pub fn objects() -> sql.Rows<Objects> { Objects.rows().read_only() }
+
 pub fn objects_to_add(_: SignedIn<Text>) -> sql.Writable<Objects, sql.Everyone> { Objects.rows() }
 
 pub type MaterialNames {}
@@ -92,4 +94,13 @@ pub fn materials() -> sql.Rows<MaterialNames> { MaterialNames.rows().read_only()
 
 pub fn materials_for(_: Conservator) -> sql.Writable<MaterialNames, sql.Everyone> {
   MaterialNames.rows()
+}
+
+pub type Assessments {}
+Assessments is tables.Shared { name = "assessment" }
+
+pub fn assessments() -> sql.Rows<Assessments> { Assessments.rows().read_only() }
+
+pub fn assessments_for(_: Conservator) -> sql.Writable<Assessments, sql.Everyone> {
+  Assessments.rows()
 }

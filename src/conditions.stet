@@ -1,5 +1,38 @@
-// The measures that conservators record.
+// The measures that conservators record: humidity, light and materials.
+import json { Json }
+import sql { Row }
+
+// ## Humidity
+pub type Percent = Int where 0 <= it <= 100
+
+// A range of relative humidity, which includes both of its ends.
+pub data Humidity { min: Percent, max: Percent } where @min <= @max, "min can't be above max"
+pub Humidity is Json
+
+pub Humidity is Row {
+  min as "humidity_min"
+  max as "humidity_max"
+}
+
+// ## Light
+// An exact amount of light. A year of daylight is under the limit, so stone can be given that.
+pub type LuxHours = Decimal(2)
+pub type Dose = LuxHours where 0 <= it <= 1_000_000_000
 
 // ## Materials
 // A name from the museum's list of materials.
 pub type Material = Text where 1 <= it.char_count() <= 60
+pub type Materials = Set<Material> where it.size <= 50
+
+// ## Assessments
+// What a conservator has found that an object can tolerate, and what it's made of. No field has a
+// default, since one that was forgotten would clear the object for something that harms it.
+pub data Assessment {
+  humidity: Humidity,
+  yearly_lux_hours: Dose,
+  made_of: Materials,
+  keep_away_from: Materials,
+}
+
+pub Assessment is Json
+pub Assessment is Row

@@ -35,5 +35,20 @@ pub Migrations is db.Schema {
         """,
     ),
     db.step("create_material", "create table material (name text primary key)"),
+    db.step(
+      "create_assessment",
+      """
+        create table assessment (
+          object_id bigint primary key references object,
+          humidity_min int not null,
+          humidity_max int not null,
+          yearly_lux_hours numeric(12, 2) not null check (yearly_lux_hours >= 0),
+          made_of text[] not null,
+          keep_away_from text[] not null,
+          assessed_by bigint not null references account,
+          assessed_at timestamptz not null default now(),
+          check (0 <= humidity_min and humidity_min <= humidity_max and humidity_max <= 100))
+        """,
+    ),
   ]
 }

@@ -12,6 +12,7 @@ import server/http
 import ./access { Role }
 import ./accounts
 import ./database
+import ./assessments
 import ./materials
 import ./objects
 
@@ -19,6 +20,7 @@ fn add_routes(edit router: http.Router<Text>) {
   accounts.add_routes(edit router)
   objects.add_routes(edit router)
   materials.add_routes(edit router)
+  assessments.add_routes(edit router)
   router.health("/healthz", () => true)
 }
 

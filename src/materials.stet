@@ -9,7 +9,7 @@ import server/http { SignedIn }
 import server/owned
 import server/verbs { Verbs }
 import ./access { Conservator }
-import ./conditions { Material }
+import ./conditions { Material, Materials }
 
 pub fn add_routes(edit router: http.Router<Text>) {
   router.read("GET /materials", list_materials)
@@ -35,4 +35,13 @@ fn add_material(conservator: Conservator, edit tx: Tx, new: Listed) {
     insert into {access.materials_for(conservator)} (name) values ({new.name})
     on conflict do nothing
     """)
+}
+
+// Fails with a 400 about `field` unless all of `names` are on the list. None is ever taken off it.
+pub fn require_listed(edit tx: Tx, field: Str, names: Materials) {
+  listed = tx.all<Text>("select name from {access.materials()} where name = any({names})")
+  if listed.size != names.size {
+    refusal = error.bad_request("names a material that isn't listed", code: "unknown_material")
+    fail error.with_field(refusal, field)
+  }
 }

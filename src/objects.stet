@@ -2,13 +2,18 @@
 import error
 import json { Json }
 import sql { Row }
-import server/db { Tx }
+import server/db { Page, Tx }
 import server/http { Created, SignedIn }
+import server/owned
 import server/row_ids { Id }
 import server/verbs { Verbs }
 import ./access { Objects }
 
-pub fn add_routes(edit router: http.Router<Text>) { router.change("POST /objects", add_object) }
+pub fn add_routes(edit router: http.Router<Text>) {
+  router.change("POST /objects", add_object)
+  router.read("GET /objects", list_objects)
+  router.read("GET /objects/:id", show_object)
+}
 
 type AccessionNumber = Text
   where 1 <= it.char_count() <= 100, it == it.trim(), "can't begin or end with a space"
@@ -26,4 +31,27 @@ fn add_object(caller: SignedIn<Text>, edit tx: Tx, new: NewObject) -> Created<Ob
     on conflict do nothing returning *
     """)
   Created(added else fail error.conflict("That accession number is taken.", code: "number_taken"))
+}
+
+data Filter is http.Query { is_assessed: Bool? = none }
+
+fn list_objects(_: SignedIn<Text>, filter: Filter, paging: owned.Wanted<100>) -> Page<Object> {
+  var rows = access.objects()
+  if filter.is_assessed is some(is_assessed) {
+    rows = rows.where("""
+      {is_assessed} = exists (
+        select 1 from {access.assessments()} where assessment.object_id = object.id)
+      """)
+  }
+
+  db.page<Object>(rows, "id", paging.page())
+}
+
+fn show_object(_: SignedIn<Text>, id: Int) -> Object {
+  error.found(db.find<Object>(access.objects(), id))
+}
+
+// Fails with 404 if there's no such object.
+pub fn require_registered(edit tx: Tx, id: Int) {
+  _ = error.found(tx.find<Object>(access.objects(), id))
 }
