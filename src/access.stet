@@ -104,3 +104,9 @@ pub fn assessments() -> sql.Rows<Assessments> { Assessments.rows().read_only() }
 pub fn assessments_for(_: Conservator) -> sql.Writable<Assessments, sql.Everyone> {
   Assessments.rows()
 }
+
+pub type Cases {}
+Cases is tables.Shared { name = "display_case" }
+
+pub fn cases() -> sql.Rows<Cases> { Cases.rows().read_only() }
+pub fn cases_for(_: Conservator) -> sql.Writable<Cases, sql.Everyone> { Cases.rows() }

@@ -15,6 +15,18 @@ pub Humidity is Row {
 }
 
 // ## Light
+// Direct sunlight is about 100,000 lux. Nothing can be seen at 0, so that's never a setting.
+pub type Lux = Int where 1 <= it <= 100_000
+
+// A range of brightness, which includes both of its ends.
+pub data Lighting { min: Lux, max: Lux } where @min <= @max, "min can't be above max"
+pub Lighting is Json
+
+pub Lighting is Row {
+  min as "lux_min"
+  max as "lux_max"
+}
+
 // An exact amount of light. A year of daylight is under the limit, so stone can be given that.
 pub type LuxHours = Decimal(2)
 pub type Dose = LuxHours where 0 <= it <= 1_000_000_000
@@ -36,3 +48,19 @@ pub data Assessment {
 
 pub Assessment is Json
 pub Assessment is Row
+
+// ## Cases
+// What a case can be set to, and what it's made of. It can hold any range inside `humidity` whose
+// ends are at least `narrowest_humidity_span` apart, since no case keeps its air perfectly steady.
+pub data Capability {
+  humidity: Humidity,
+  narrowest_humidity_span: Percent,
+  lux: Lighting,
+  made_of: Materials,
+  is_in_service: Bool,
+}
+  where @narrowest_humidity_span <= @humidity.max - @humidity.min,
+    "narrowest_humidity_span can't be wider than humidity"
+
+pub Capability is Json
+pub Capability is Row

@@ -50,5 +50,20 @@ pub Migrations is db.Schema {
           check (0 <= humidity_min and humidity_min <= humidity_max and humidity_max <= 100))
         """,
     ),
+    db.step(
+      "create_display_case",
+      """
+        create table display_case (
+          id bigserial primary key,
+          name text not null unique,
+          humidity_min int not null,
+          humidity_max int not null,
+          narrowest_humidity_span int not null,
+          lux_min int not null,
+          lux_max int not null,
+          made_of text[] not null,
+          is_in_service boolean not null)
+        """,
+    ),
   ]
 }

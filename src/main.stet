@@ -12,6 +12,7 @@ import server/http
 import ./access { Role }
 import ./accounts
 import ./database
+import ./cases
 import ./assessments
 import ./materials
 import ./objects
@@ -21,6 +22,7 @@ fn add_routes(edit router: http.Router<Text>) {
   objects.add_routes(edit router)
   materials.add_routes(edit router)
   assessments.add_routes(edit router)
+  cases.add_routes(edit router)
   router.health("/healthz", () => true)
 }
 

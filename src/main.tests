@@ -160,3 +160,58 @@ test "conservators can list the objects that still need an assessment" {
     expect staff.curator.get("/objects/{waiting}").text_at("accession_number") == "A.1"
   })
 }
+
+// ## Cases
+fn case(
+  name: Str,
+  humidity: (Int, Int) = (30, 70),
+  span: Int = 4,
+  lux: (Int, Int) = (30, 300),
+  made_of: List<Text> = [],
+  is_in_service: Bool = true,
+) -> Text {
+  json.object()
+    .text("name", name)
+    .object("humidity", json.object().put("min", humidity.0).put("max", humidity.1))
+    .put("narrowest_humidity_span", span)
+    .object("lux", json.object().put("min", lux.0).put("max", lux.1))
+    .put("made_of", made_of)
+    .put("is_in_service", is_in_service)
+    .finish()
+}
+
+fn Staff.add_case(self, described_as: Str) -> Int {
+  @conservator.post("/cases", described_as).int_at("id")
+}
+
+test "only a conservator adds or changes a case" {
+  with_server(() => {
+    staff = open_museum()
+    path = "/cases/{staff.add_case(case("East"))}"
+    expect staff.curator.post("/cases", case("West")).status() == 403
+    expect staff.curator.put(path, case("West")).status() == 403
+
+    expect staff.conservator.put(path, case("West", lux: (50, 80), made_of: ["oak"])).status()
+      == 204
+    expect staff.curator.get(path).json_at("lux") == range((50, 80))
+    expect staff.curator.get("/cases").json_at("items.0.made_of") == `["oak"]`
+    expect staff.conservator.put("/cases/99", case("North")).status() == 404
+  })
+}
+
+test "a case that's impossible, misspelled or already there is refused" {
+  with_server(() => {
+    staff = open_museum()
+    path = "/cases/{staff.add_case(case("East"))}"
+    expect staff.conservator.post("/cases", case("East")).status() == 409
+    for bad in [
+      case("West", humidity: (50, 52), span: 3),
+      case("West", lux: (0, 50)),
+      case("West", lux: (60, 50)),
+      case("West", made_of: ["oke"]),
+    ] {
+      expect staff.conservator.post("/cases", bad).status() == 400
+      expect staff.conservator.put(path, bad).status() == 400
+    }
+  })
+}
