@@ -1,0 +1,62 @@
+// When an exhibition is open, and so for how long its lights are on in each calendar year.
+import json { Json }
+import sql { Row }
+import time { Date, Year }
+
+pub type Hours = Decimal(2)
+pub type DailyHours = Hours where 0 <= it <= 24
+
+// Every day has to be given, since one that was forgotten would hide its light.
+pub data Week {
+  monday: DailyHours,
+  tuesday: DailyHours,
+  wednesday: DailyHours,
+  thursday: DailyHours,
+  friday: DailyHours,
+  saturday: DailyHours,
+  sunday: DailyHours,
+}
+
+pub Week is Json
+pub Week is Row
+
+pub fn Week.hours_on(self, day: Date) -> DailyHours {
+  [@monday, @tuesday, @wednesday, @thursday, @friday, @saturday, @sunday][day.weekday() - 1]
+}
+
+// The exhibition is open on its first day and on its last.
+pub data Schedule { first_day: Date, last_day: Date, open_hours: Week }
+  where @first_day <= @last_day, "last_day can't be before first_day",
+    @last_day.year - @first_day.year <= 25, "can't end more than 25 years after it begins"
+
+pub Schedule is Json
+pub Schedule is Row
+
+pub spec fn hours_open(schedule: Schedule, year: Int) -> Hours {
+  schedule.first_day.through(schedule.last_day)
+    .sum(day => if day.year == year { schedule.open_hours.hours_on(day) } else { 0 })
+}
+
+pub type TotalHours = Hours where 0 <= it <= 1_000_000
+pub data OpenYear { year: Year, hours: TotalHours }
+pub OpenYear is Json
+
+// Says that `years` has each year of the schedule once, with all of the hours that it's open then.
+pub spec fn lists_years(years: [OpenYear], schedule: Schedule) -> Bool {
+  years.size == schedule.last_day.year - schedule.first_day.year + 1 and every at, open in years {
+    open.year == schedule.first_day.year + at and open.hours == hours_open(schedule, open.year)
+  }
+}
+
+pub fn Schedule.years(self) -> List<OpenYear> {
+  claim lists_years(result, self)
+
+  days = @first_day.through(@last_day)
+  var years = List<OpenYear>()
+  for year in @first_day.year..@last_day.year + 1 {
+    hours: Hours = days.sum(day => if day.year == year { @open_hours.hours_on(day) } else { 0 })
+    years.push(OpenYear { year, hours })
+  }
+
+  years
+}
