@@ -1,0 +1,54 @@
+// Objects, cases and dates for the tests of the rules.
+import time { Date }
+import ./conditions { Assessment, Capability, Dose, Humidity, Lighting, Lux, Material, Percent }
+import ./safety { Case, Exhibit }
+import ./schedule { Schedule, Week }
+
+pub fn humidity(min: Percent, max: Percent) -> Humidity { Humidity { min, max } }
+
+// It's open for ten hours on every day.
+pub fn dates(first: Str, last: Str) -> Schedule {
+  Schedule {
+    first_day: Date.parse(first) else panic("that isn't a date"),
+    last_day: Date.parse(last) else panic("that isn't a date"),
+    open_hours: Week { monday: 10, tuesday: 10, wednesday: 10, thursday: 10, friday: 10, saturday: 10, sunday: 10 },
+  }
+}
+
+pub fn hundred_hours() -> Schedule { dates("2027-04-01", "2027-04-10") }
+
+pub fn object(
+  id: Int,
+  range: Humidity = Humidity { min: 40, max: 60 },
+  allowance: Dose = 1_000_000,
+  made_of: List<Material> = [],
+  avoids: List<Material> = [],
+) -> Exhibit {
+  assessment = Assessment {
+    humidity: range,
+    yearly_lux_hours: allowance,
+    made_of: Set.of(made_of),
+    keep_away_from: Set.of(avoids),
+  }
+  Exhibit { id, assessment, light_used: Map(), is_booked: false }
+}
+
+pub fn unassessed(id: Int) -> Exhibit { Exhibit { ..object(id), assessment: none } }
+
+pub fn case(
+  id: Int,
+  range: Humidity = Humidity { min: 30, max: 70 },
+  span: Percent = 4,
+  dimmest: Lux = 30,
+  made_of: List<Material> = [],
+  is_in_service: Bool = true,
+) -> Case {
+  capability = Capability {
+    humidity: range,
+    narrowest_humidity_span: span,
+    lux: Lighting { min: dimmest, max: 300 },
+    made_of: Set.of(made_of),
+    is_in_service,
+  }
+  Case { id, name: "Case {id}", capability, is_booked: false }
+}
