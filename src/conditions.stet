@@ -14,6 +14,9 @@ pub Humidity is Row {
   max as "humidity_max"
 }
 
+pub fn Humidity.span(self) -> Percent { @max - @min }
+pub fn Humidity.covers(self, inner: Humidity) -> Bool { @min <= inner.min and inner.max <= @max }
+
 // ## Light
 // Direct sunlight is about 100,000 lux. Nothing can be seen at 0, so that's never a setting.
 pub type Lux = Int where 1 <= it <= 100_000

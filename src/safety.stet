@@ -86,11 +86,7 @@ pub type Brightest = Int where 0 <= it <= 100_000
 
 // Returns the most lux that the object's allowance permits in every year, or 0 if it permits none.
 pub fn Exhibit.brightest(self, assessment: Assessment, years: [OpenYear]) -> Brightest {
-  claim every lux: Lux {
-    (lux <= result) == every open in years {
-      is_allowed(self, assessment, open.year, open.hours.units * lux)
-    }
-  }
+  claim every lux: Lux { (lux <= result) == allows(self, assessment, years, lux) }
 
   var brightest: Brightest = 100_000
   for open in years {
@@ -102,10 +98,25 @@ pub fn Exhibit.brightest(self, assessment: Assessment, years: [OpenYear]) -> Bri
   brightest
 }
 
+spec fn allows(exhibit: Exhibit, assessment: Assessment, years: [OpenYear], lux: Int) -> Bool {
+  every open in years { is_allowed(exhibit, assessment, open.year, open.hours.units * lux) }
+}
+
+proof fn years_cover_schedule(exhibit: Exhibit, assessment: Assessment, schedule: Schedule, years: [OpenYear], lux: Lux) {
+  require lists_years(years, schedule)
+  claim allows(exhibit, assessment, years, lux) == is_within_allowance(exhibit, assessment, schedule, lux)
+
+  first = schedule.first_day.year
+  prove every year in first..schedule.last_day.year + 1 {
+    years[year - first].year == year and years[year - first].hours == hours_open(schedule, year)
+  }
+}
+
 // An assessed object, with its allowance turned into a brightness for one schedule.
 pub data Needs { id: Int, assessment: Assessment, brightest: Brightest, is_booked: Bool }
 
 pub spec fn describes(needs: Needs, exhibit: Exhibit, schedule: Schedule) -> Bool {
+  opaque
   needs.id == exhibit.id
     and needs.is_booked == exhibit.is_booked
     and identical(exhibit.assessment, some(needs.assessment))
@@ -116,22 +127,63 @@ pub spec fn describes(needs: Needs, exhibit: Exhibit, schedule: Schedule) -> Boo
 
 // Returns the needs of those in the group that have been assessed.
 pub fn needs_of(group: [Exhibit], schedule: Schedule) -> List<Needs> {
-  claim every needs in result {
-    any exhibit in group { describes(needs, exhibit, schedule) }
-  }
-
-  claim every exhibit in group {
-    exhibit.assessment is none or any needs in result { describes(needs, exhibit, schedule) }
-  }
+  claim are_needs_of(result, group, schedule)
 
   years = schedule.years()
-  group.filter_map(exhibit => {
-    assessment = try exhibit.assessment
+  var all = List<Needs>()
+  for at, exhibit in group {
+    invariant are_needs_of(all, group[..at], schedule)
+
+    assessment = exhibit.assessment else continue
     brightest = exhibit.brightest(assessment, years)
-    Needs { id: exhibit.id, assessment, brightest, is_booked: exhibit.is_booked }
-  })
+    needs = Needs { id: exhibit.id, assessment, brightest, is_booked: exhibit.is_booked }
+    prove every lux: Lux {
+      (lux <= brightest) == is_within_allowance(exhibit, assessment, schedule, lux)
+    } by { years_cover_schedule(exhibit, assessment, schedule, years, lux) }
+    prove describes(needs, exhibit, schedule)
+    all.push(needs)
+  }
+
+  all
 }
 
 pub fn Needs.must_avoid(self, other: Needs) -> Bool {
   @id != other.id and @assessment.keep_away_from.has_any(other.assessment.made_of)
+}
+
+pub fn Needs.must_avoid_case(self, case: Case) -> Bool {
+  @assessment.keep_away_from.has_any(case.capability.made_of)
+}
+
+// ## The rules, in terms of needs
+pub spec fn are_met(all: [Needs], case: Case, settings: Settings) -> Bool {
+  every needs in all {
+    not needs.is_booked
+      and lies_within(settings.humidity, needs.assessment.humidity)
+      and settings.lux <= needs.brightest
+      and not needs.must_avoid_case(case)
+  }
+}
+
+pub spec fn get_along(all: [Needs]) -> Bool {
+  every needs in all {
+    every other in all { not needs.must_avoid(other) }
+  }
+}
+
+pub spec fn are_needs_of(all: [Needs], group: [Exhibit], schedule: Schedule) -> Bool {
+  (every needs in all { any exhibit in group { describes(needs, exhibit, schedule) } })
+    and every exhibit in group {
+      exhibit.assessment is none or any needs in all { describes(needs, exhibit, schedule) }
+    }
+}
+
+pub proof fn safe_by_needs(group: [Exhibit], all: [Needs], case: Case, schedule: Schedule, settings: Settings) {
+  require are_needs_of(all, group, schedule)
+  claim is_safe(group, case, schedule, settings) == (
+    (every exhibit in group { exhibit.assessment is not none })
+      and can_provide(case, settings)
+      and are_met(all, case, settings)
+      and get_along(all)
+  )
 }

@@ -33,6 +33,7 @@ pub Schedule is Json
 pub Schedule is Row
 
 pub spec fn hours_open(schedule: Schedule, year: Int) -> Hours {
+  opaque
   schedule.first_day.through(schedule.last_day)
     .sum(day => if day.year == year { schedule.open_hours.hours_on(day) } else { 0 })
 }

@@ -1,0 +1,81 @@
+// Decides whether a group may be shown in one case, at settings that someone has chosen.
+import json { Json }
+import ./safety { Case, Exhibit, Needs, Settings, is_safe, lies_within }
+import ./schedule { Schedule }
+
+pub type Reason =
+  | not_assessed
+  | object_booked
+  | humidity_unsuitable
+  | light_allowance_exceeded
+  | harmed_by_another_object
+  | harmed_by_case
+  | case_out_of_service
+  | case_booked
+  | case_cannot_hold_humidity
+  | case_cannot_give_lux
+
+pub Reason is Json
+
+// `object_ids` has the objects that are at risk, and is empty if the fault is the case's own.
+pub data Objection { reason: Reason, object_ids: List<Int> = [] }
+pub Objection is Json
+
+// Returns all that stands in the way of a display. It's cleared if there's nothing.
+pub fn objections(
+  group: [Exhibit],
+  case: Case,
+  schedule: Schedule,
+  settings: Settings,
+) -> List<Objection> {
+  claim result.is_empty() == is_safe(group, case, schedule, settings)
+
+  // Nothing is cleared without an assessment.
+  claim if group.any(exhibit => exhibit.assessment is none) { not result.is_empty() }
+
+  all = safety.needs_of(group, schedule)
+  unassessed = group.filter(exhibit => exhibit.assessment is none).map(exhibit => exhibit.id)
+  proof safety.safe_by_needs(group, all, case, schedule, settings)
+  about(:not_assessed, unassessed)
+    + risks_to(all, case, settings)
+    + faults_of(case, settings).map(reason => Objection { reason })
+}
+
+fn risks_to(all: [Needs], case: Case, settings: Settings) -> List<Objection> {
+  claim result.is_empty() == (safety.are_met(all, case, settings) and safety.get_along(all))
+
+  booked = ids_where(all, needs => needs.is_booked)
+  damp_or_dry = ids_where(all, needs => not needs.assessment.humidity.covers(settings.humidity))
+  fading = ids_where(all, needs => settings.lux > needs.brightest)
+  harmed_by_others = ids_where(all, needs => all.any(other => needs.must_avoid(other)))
+  harmed_by_case = ids_where(all, needs => needs.must_avoid_case(case))
+  about(:object_booked, booked)
+    + about(:humidity_unsuitable, damp_or_dry)
+    + about(:light_allowance_exceeded, fading)
+    + about(:harmed_by_another_object, harmed_by_others)
+    + about(:harmed_by_case, harmed_by_case)
+}
+
+fn about(reason: Reason, take object_ids: List<Int>) -> List<Objection> {
+  if object_ids.is_empty() { [] } else { [Objection { reason, object_ids }] }
+}
+
+fn ids_where(all: [Needs], is_at_risk: fn(Needs) -> Bool) -> List<Int> {
+  all.filter_map(needs => if is_at_risk(needs) { needs.id } else { none })
+}
+
+fn faults_of(case: Case, settings: Settings) -> List<Reason> {
+  claim result.is_empty() == safety.can_provide(case, settings)
+
+  can = case.capability
+  var faults = List<Reason>()
+  if not can.is_in_service { faults.push(:case_out_of_service) }
+  if case.is_booked { faults.push(:case_booked) }
+  if not can.humidity.covers(settings.humidity)
+      or settings.humidity.span() < can.narrowest_humidity_span {
+    faults.push(:case_cannot_hold_humidity)
+  }
+
+  if not (can.lux.min <= settings.lux <= can.lux.max) { faults.push(:case_cannot_give_lux) }
+  faults
+}
