@@ -1,6 +1,6 @@
 // Decides whether a group may be shown in one case, at settings that someone has chosen.
 import json { Json }
-import ./safety { Case, Exhibit, Needs, Settings, is_safe, lies_within }
+import ./safety { Case, Exhibit, Needs, Settings, ids_where, is_safe, lies_within }
 import ./schedule { Schedule }
 
 pub type Reason =
@@ -58,10 +58,6 @@ fn risks_to(all: [Needs], case: Case, settings: Settings) -> List<Objection> {
 
 fn about(reason: Reason, take object_ids: List<Int>) -> List<Objection> {
   if object_ids.is_empty() { [] } else { [Objection { reason, object_ids }] }
-}
-
-fn ids_where(all: [Needs], is_at_risk: fn(Needs) -> Bool) -> List<Int> {
-  all.filter_map(needs => if is_at_risk(needs) { needs.id } else { none })
 }
 
 fn faults_of(case: Case, settings: Settings) -> List<Reason> {

@@ -155,6 +155,10 @@ pub fn Needs.must_avoid_case(self, case: Case) -> Bool {
   @assessment.keep_away_from.has_any(case.capability.made_of)
 }
 
+pub fn ids_where(all: [Needs], is_wanted: fn(Needs) -> Bool) -> List<Int> {
+  all.filter_map(needs => if is_wanted(needs) { needs.id } else { none })
+}
+
 // ## The rules, in terms of needs
 pub spec fn are_met(all: [Needs], case: Case, settings: Settings) -> Bool {
   every needs in all {
