@@ -56,7 +56,8 @@ fn risks_to(all: [Needs], case: Case, settings: Settings) -> List<Objection> {
     + about(:harmed_by_case, harmed_by_case)
 }
 
-fn about(reason: Reason, take object_ids: List<Int>) -> List<Objection> {
+// Returns an objection about these objects, unless there are none.
+pub fn about(reason: Reason, take object_ids: List<Int>) -> List<Objection> {
   if object_ids.is_empty() { [] } else { [Objection { reason, object_ids }] }
 }
 

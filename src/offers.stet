@@ -114,6 +114,28 @@ pub fn offer_for(all: [Needs], case: Case) -> Offer? {
   }
 }
 
+// Says why `offer_for` has nothing to offer, for objects that aren't booked elsewhere.
+pub fn obstacles(all: [Needs], case: Case) -> List<Objection> {
+  can = case.capability
+  var found = List<Objection>()
+  if not can.is_in_service { found.push(Objection { reason: :case_out_of_service }) }
+  if case.is_booked { found.push(Objection { reason: :case_booked }) }
+
+  // Two objects can each suit a case, and leave too little between them. Both are named then.
+  limits = limits_in(all, case)
+  cramped = safety.ids_where(all, needs => {
+    range = needs.assessment.humidity
+    min(range.max - limits.driest, limits.dampest - range.min) < can.narrowest_humidity_span
+  })
+
+  fading = safety.ids_where(all, needs => needs.brightest < can.lux.min)
+  harmed = safety.ids_where(all, needs => needs.must_avoid_case(case))
+  found
+    + clearance.about(:humidity_unsuitable, cramped)
+    + clearance.about(:light_allowance_exceeded, fading)
+    + clearance.about(:harmed_by_case, harmed)
+}
+
 // If the ranges have nothing in common, `driest` is above `dampest`.
 data Limits { driest: Percent, dampest: Percent, brightest: safety.Brightest }
 

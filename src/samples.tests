@@ -52,3 +52,34 @@ pub fn case(
   }
   Case { id, name: "Case {id}", capability, is_booked: false }
 }
+
+// ## Generated groups and cases
+// These draw from a few values, so that ranges overlap and materials meet.
+type Step = Int where 0 <= it <= 3
+type Substance = oak | wool
+
+data ObjectSketch { dry: Step, damp: Step, light: Step, made_of: Substance?, avoids: Substance? }
+data CaseSketch { dry: Step, damp: Step, span: Step, dimmest: Step, made_of: Substance? }
+
+pub type Group { sketches: List<ObjectSketch> }
+pub type Cases { sketches: List<CaseSketch> }
+
+fn names(substance: Substance?) -> List<Material> {
+  if substance is some(one) { [one.name] } else { [] }
+}
+
+pub fn Group.exhibits(self) -> List<Exhibit> {
+  List.filled_by(@sketches.size, at => {
+    sketch = @sketches[at]
+    range = humidity(40 + 4 * sketch.dry, 40 + 4 * (sketch.dry + sketch.damp))
+    object(at + 1, range, Dose.units(300_000 * (sketch.light + 1)), names(sketch.made_of), names(sketch.avoids))
+  })
+}
+
+pub fn Cases.list(self) -> List<Case> {
+  List.filled_by(@sketches.size, at => {
+    sketch = @sketches[at]
+    range = humidity(38 + 3 * sketch.dry, 55 + 3 * sketch.damp)
+    case(at + 1, range, sketch.span, 30 + 20 * sketch.dimmest, names(sketch.made_of))
+  })
+}

@@ -1,0 +1,49 @@
+import ./samples { case, humidity, hundred_hours, object, unassessed }
+
+fn listed(objections: [Objection]) -> Text {
+  objections.map(objection => "{objection.reason} {objection.object_ids}").join(", ")
+}
+
+fn why_not(group: [Exhibit], in_case: Case) -> Text {
+  advice = advise(group, [in_case], hundred_hours())
+  expect advice.suitable_cases.is_empty()
+  listed(advice.unsuitable_cases[0].objections)
+}
+
+test "objects that can't be shown at all are held back, and the case isn't blamed" {
+  group = [
+    unassessed(1),
+    object(2, allowance: 99),
+    Exhibit { ..object(3), is_booked: true },
+    object(4),
+  ]
+  advice = advise(group, [case(1)], hundred_hours())
+  expect listed(advice.held_back)
+    == "not_assessed [1], object_booked [3], light_allowance_exceeded [2]"
+  expect advice.suitable_cases.is_empty() and advice.unsuitable_cases.is_empty()
+}
+
+test "an unsuitable case names the objects that rule it out" {
+  expect why_not([object(1), object(2, allowance: 2_999)], case(1))
+    == "light_allowance_exceeded [2]"
+  expect why_not([object(1), object(2, avoids: ["oak"])], case(1, made_of: ["oak"]))
+    == "harmed_by_case [2]"
+  expect why_not([object(1, humidity(0, 100)), object(2, humidity(10, 33))], case(1))
+    == "humidity_unsuitable [2]"
+  expect why_not([object(1)], Case { ..case(1, is_in_service: false), is_booked: true })
+    == "case_out_of_service [], case_booked []"
+}
+
+test "two objects that leave a case too narrow a range are both named" {
+  group = [object(1, humidity(30, 51)), object(2), object(3, humidity(49, 70))]
+  expect why_not(group, case(1)) == "humidity_unsuitable [1, 3]"
+}
+
+test "a group with no case is always told why" (group: samples.Group, cases: samples.Cases) {
+  advice = advise(group.exhibits(), cases.list(), hundred_hours())
+  if advice.held_back.is_empty() and advice.separations.is_empty() {
+    expect advice.suitable_cases.size + advice.unsuitable_cases.size == cases.list().size
+  } else {
+    expect advice.suitable_cases.is_empty()
+  }
+}
