@@ -12,6 +12,7 @@ import server/http
 import ./access { Role }
 import ./accounts
 import ./database
+import ./checks
 import ./cases
 import ./assessments
 import ./materials
@@ -23,6 +24,7 @@ fn add_routes(edit router: http.Router<Text>) {
   materials.add_routes(edit router)
   assessments.add_routes(edit router)
   cases.add_routes(edit router)
+  checks.add_routes(edit router)
   router.health("/healthz", () => true)
 }
 

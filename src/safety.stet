@@ -99,12 +99,21 @@ pub fn Exhibit.brightest(self, assessment: Assessment, years: [OpenYear]) -> Bri
 }
 
 spec fn allows(exhibit: Exhibit, assessment: Assessment, years: [OpenYear], lux: Int) -> Bool {
-  every open in years { is_allowed(exhibit, assessment, open.year, open.hours.units * lux) }
+  every open in years {
+    is_allowed(exhibit, assessment, open.year, open.hours.units * lux)
+  }
 }
 
-proof fn years_cover_schedule(exhibit: Exhibit, assessment: Assessment, schedule: Schedule, years: [OpenYear], lux: Lux) {
+proof fn years_cover_schedule(
+  exhibit: Exhibit,
+  assessment: Assessment,
+  schedule: Schedule,
+  years: [OpenYear],
+  lux: Lux,
+) {
   require lists_years(years, schedule)
-  claim allows(exhibit, assessment, years, lux) == is_within_allowance(exhibit, assessment, schedule, lux)
+  claim allows(exhibit, assessment, years, lux)
+    == is_within_allowance(exhibit, assessment, schedule, lux)
 
   first = schedule.first_day.year
   prove every year in first..schedule.last_day.year + 1 {
@@ -139,7 +148,10 @@ pub fn needs_of(group: [Exhibit], schedule: Schedule) -> List<Needs> {
     needs = Needs { id: exhibit.id, assessment, brightest, is_booked: exhibit.is_booked }
     prove every lux: Lux {
       (lux <= brightest) == is_within_allowance(exhibit, assessment, schedule, lux)
-    } by { years_cover_schedule(exhibit, assessment, schedule, years, lux) }
+    } by {
+      years_cover_schedule(exhibit, assessment, schedule, years, lux)
+    }
+
     prove describes(needs, exhibit, schedule)
     all.push(needs)
   }
@@ -176,18 +188,25 @@ pub spec fn get_along(all: [Needs]) -> Bool {
 }
 
 pub spec fn are_needs_of(all: [Needs], group: [Exhibit], schedule: Schedule) -> Bool {
-  (every needs in all { any exhibit in group { describes(needs, exhibit, schedule) } })
+  (every needs in all {
+    any exhibit in group { describes(needs, exhibit, schedule) }
+  })
     and every exhibit in group {
       exhibit.assessment is none or any needs in all { describes(needs, exhibit, schedule) }
     }
 }
 
-pub proof fn safe_by_needs(group: [Exhibit], all: [Needs], case: Case, schedule: Schedule, settings: Settings) {
+pub proof fn safe_by_needs(
+  group: [Exhibit],
+  all: [Needs],
+  case: Case,
+  schedule: Schedule,
+  settings: Settings,
+) {
   require are_needs_of(all, group, schedule)
-  claim is_safe(group, case, schedule, settings) == (
-    (every exhibit in group { exhibit.assessment is not none })
+  claim is_safe(group, case, schedule, settings)
+    == ((every exhibit in group { exhibit.assessment is not none })
       and can_provide(case, settings)
       and are_met(all, case, settings)
-      and get_along(all)
-  )
+      and get_along(all))
 }

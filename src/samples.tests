@@ -11,7 +11,15 @@ pub fn dates(first: Str, last: Str) -> Schedule {
   Schedule {
     first_day: Date.parse(first) else panic("that isn't a date"),
     last_day: Date.parse(last) else panic("that isn't a date"),
-    open_hours: Week { monday: 10, tuesday: 10, wednesday: 10, thursday: 10, friday: 10, saturday: 10, sunday: 10 },
+    open_hours: Week {
+      monday: 10,
+      tuesday: 10,
+      wednesday: 10,
+      thursday: 10,
+      friday: 10,
+      saturday: 10,
+      sunday: 10,
+    },
   }
 }
 
@@ -30,6 +38,7 @@ pub fn object(
     made_of: Set.of(made_of),
     keep_away_from: Set.of(avoids),
   }
+
   Exhibit { id, assessment, light_used: Map(), is_booked: false }
 }
 
@@ -50,6 +59,7 @@ pub fn case(
     made_of: Set.of(made_of),
     is_in_service,
   }
+
   Case { id, name: "Case {id}", capability, is_booked: false }
 }
 
@@ -72,7 +82,13 @@ pub fn Group.exhibits(self) -> List<Exhibit> {
   List.filled_by(@sketches.size, at => {
     sketch = @sketches[at]
     range = humidity(40 + 4 * sketch.dry, 40 + 4 * (sketch.dry + sketch.damp))
-    object(at + 1, range, Dose.units(300_000 * (sketch.light + 1)), names(sketch.made_of), names(sketch.avoids))
+    object(
+      at + 1,
+      range,
+      Dose.units(300_000 * (sketch.light + 1)),
+      names(sketch.made_of),
+      names(sketch.avoids),
+    )
   })
 }
 
