@@ -264,6 +264,25 @@ test "a check names the objects to separate" {
   })
 }
 
+test "a group that no case suits is given a way to divide it" {
+  with_server(() => {
+    staff = open_museum()
+    (east, west) = (staff.add_case(case("East")), staff.add_case(case("West")))
+    (dry, damp) = (staff.add_object(assessment((20, 35))), staff.add_object(assessment((50, 60))))
+    (either, unknown) = (staff.add_object(assessment((20, 60))), staff.add_unassessed())
+    expect not staff.check([dry, either]).contains("suggested_split")
+
+    advice = staff.check([dry, damp, either, unknown])
+    for at, (ids, case_id, humidity) in [("[1,3]", east, (30, 35)), ("[2]", west, (50, 60))] {
+      expect advice.json_at("suggested_split.groups.{at}.object_ids") == ids
+      expect advice.int_at("suggested_split.groups.{at}.case_id") == case_id
+      expect advice.json_at("suggested_split.groups.{at}.humidity") == range(humidity)
+    }
+
+    expect advice.json_at("suggested_split.left_out") == "[{unknown}]"
+  })
+}
+
 test "an object whose assessment is missing or withdrawn gets no case" {
   with_server(() => {
     staff = open_museum()

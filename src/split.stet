@@ -1,0 +1,71 @@
+// Suggests how to divide a group that no one case suits. Finding the fewest cases is as hard as
+// coloring a graph, so this takes the first fit, and another division may be better.
+import ./offers { Offer, offer_for }
+import ./safety { Case, Needs, get_along }
+
+// Some objects that can share a case, and what that case offers them.
+pub type Part {
+  pub readonly members: List<Needs>,
+  pub readonly case: Case,
+  pub readonly offer: Offer,
+}
+  claim get_along(@members) and offer_for(@members, @case) == some(@offer)
+
+fn Part.start(needs: Needs, case: Case) -> Part? {
+  members: List<Needs> = [needs]
+  offer = try offer_for(members, case)
+  Part { members, case, offer }
+}
+
+// Returns false, and changes nothing, if the object can't join this part.
+fn Part.try_add(edit self, needs: Needs) -> Bool {
+  if @members.any(other => needs.must_avoid(other) or other.must_avoid(needs)) { return false }
+
+  @members.push(needs)
+  @offer = offer_for(@members, @case) else {
+    _ = @members.pop()
+    return false
+  }
+
+  true
+}
+
+// Each part has a case of its own. An object that there's no place for isn't in any.
+pub fn divide(all: [Needs], cases: [Case]) -> List<Part> {
+  // The objects with the fewest cases to choose from go first, into the cases that suit the most.
+  choices = List.filled_by(all.size, at => {
+    cases.map(case => offer_for(all[at..at + 1], case) is not none)
+  })
+
+  order = List
+    .filled_by(all.size, at => (choices[at].count(suits => suits), at))
+    .filter(((count, _)) => count > 0)
+    .sorted()
+    .map(((_, at)) => at)
+
+  placeable = order.map(at => all[at])
+  var free = List
+    .filled_by(cases.size, at => {
+      (offer_for(placeable, cases[at]) is none, -choices.count(suits => suits[at]), at)
+    })
+    .sorted()
+    .map(((_, _, at)) => at)
+
+  var parts = List<Part>()
+  for at in order {
+    if join_first(edit parts, all[at]) { continue }
+    position = free.find_where(case_at => choices[at][case_at]) else continue
+    case = cases[free.remove(position)]
+    parts.push(Part.start(all[at], case) else panic("the case was found to suit the object"))
+  }
+
+  parts
+}
+
+fn join_first(edit parts: List<Part>, needs: Needs) -> Bool {
+  for edit part in parts {
+    if part.try_add(needs) { return true }
+  }
+
+  false
+}
