@@ -110,3 +110,9 @@ Cases is tables.Shared { name = "display_case" }
 
 pub fn cases() -> sql.Rows<Cases> { Cases.rows().read_only() }
 pub fn cases_for(_: Conservator) -> sql.Writable<Cases, sql.Everyone> { Cases.rows() }
+
+pub type Exposures {}
+Exposures is tables.Shared { name = "exposure" }
+
+pub fn exposures() -> sql.Rows<Exposures> { Exposures.rows().read_only() }
+pub fn exposures_for(_: Conservator) -> sql.Writable<Exposures, sql.Everyone> { Exposures.rows() }

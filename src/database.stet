@@ -65,5 +65,18 @@ pub Migrations is db.Schema {
           is_in_service boolean not null)
         """,
     ),
+    db.step(
+      "create_exposure",
+      """
+        create table exposure (
+          id bigserial primary key,
+          object_id bigint not null references object,
+          year int not null,
+          lux_hours numeric(12, 2) not null check (lux_hours >= 0),
+          note text not null default '',
+          recorded_by bigint not null references account);
+        create index exposure_by_object on exposure (object_id, year)
+        """,
+    ),
   ]
 }

@@ -12,6 +12,7 @@ import server/http
 import ./access { Role }
 import ./accounts
 import ./database
+import ./exposures
 import ./checks
 import ./cases
 import ./assessments
@@ -25,6 +26,7 @@ fn add_routes(edit router: http.Router<Text>) {
   assessments.add_routes(edit router)
   cases.add_routes(edit router)
   checks.add_routes(edit router)
+  exposures.add_routes(edit router)
   router.health("/healthz", () => true)
 }
 

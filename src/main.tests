@@ -314,3 +314,45 @@ test "a proposal that makes no sense is refused" {
     }
   })
 }
+
+// ## Light from elsewhere
+fn expose(client: TestClient, id: Int, year: Int, lux_hours: Int) -> Reply {
+  body = json.object().put("year", year).put("lux_hours", lux_hours).text("note", "On loan")
+  client.post("/objects/{id}/exposures", body.finish())
+}
+
+fn Staff.light_used(self, id: Int, year: Int = 2027) -> Text {
+  @curator.get("/objects/{id}/light/{year}").json_at("used")
+}
+
+test "light from elsewhere is taken from that object's allowance for that year" {
+  with_server(() => {
+    staff = open_museum()
+    _ = staff.add_case(case("East"))
+    (print, other) = (staff.add_object(assessment(lux_hours: 10_000)), staff.add_object())
+    for (id, year) in [(print, 2027), (print, 2027), (print, 2026), (other, 2027)] {
+      expect expose(staff.conservator, id, year, 3_000).status() == 201
+    }
+
+    expect staff.check([print, other]).json_at("suitable_cases.0.lux") == range((30, 40))
+    expect staff.curator.get("/objects/{print}/light/2027").body
+      == `{"year":2027,"used":6000.00,"allowance":10000.00,"left":4000.00}`
+    expect staff.curator.get("/objects/{print}/exposures").int_at("items.size") == 3
+  })
+}
+
+test "only a conservator enters or corrects light, and may enter more than the allowance" {
+  with_server(() => {
+    staff = open_museum()
+    print = staff.add_object(assessment(lux_hours: 10_000))
+    expect expose(staff.curator, print, 2027, 1).status() == 403
+    expect expose(staff.conservator, print, 2027, -1).status() == 400
+    expect expose(staff.conservator, 99, 2027, 1).status() == 404
+
+    entry = "/exposures/{expose(staff.conservator, print, 2027, 30_000).int_at("id")}"
+    expect staff.check([print]).text_at("held_back.0.reason") == "light_allowance_exceeded"
+    expect staff.curator.delete(entry).status() == 403
+    expect staff.conservator.delete(entry).status() == 204
+    expect staff.light_used(print) == "0.00"
+  })
+}
