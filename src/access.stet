@@ -57,6 +57,17 @@ pub Conservator is verbs.Caller<Text> {
   }
 }
 
+pub check Curator { pub account_id: Int }
+
+pub Curator is verbs.Caller<Text> {
+  checks = ["curator"]
+
+  fn admit(take by: SignedIn<Text>, _: (), edit _tx: verbs.NoDatabase) -> Curator {
+    require_role(by, :curator)
+    Curator { account_id: account_id(by) }
+  }
+}
+
 fn account_id(caller: SignedIn<Text>) -> Int {
   caller.id.to_int() else panic("sign_in names each caller by their account's number")
 }
@@ -115,4 +126,27 @@ pub type Exposures {}
 Exposures is tables.Shared { name = "exposure" }
 
 pub fn exposures() -> sql.Rows<Exposures> { Exposures.rows().read_only() }
-pub fn exposures_for(_: Conservator) -> sql.Writable<Exposures, sql.Everyone> { Exposures.rows() }
+
+// A conservator keeps the light that came from elsewhere, and can't touch a display's.
+pub fn exposures_for(_: Conservator) -> sql.Writable<Exposures, sql.Everyone> {
+  Exposures.rows().restrict_to("display_id is null")
+}
+
+pub fn display_light_for(_: Curator) -> sql.Writable<Exposures, sql.Everyone> {
+  Exposures.rows().restrict_to("display_id is not null")
+}
+
+pub type Displays {}
+Displays is tables.Shared { name = "display" }
+
+pub fn displays() -> sql.Rows<Displays> { Displays.rows().read_only() }
+pub fn displays_for(_: Curator) -> sql.Writable<Displays, sql.Everyone> { Displays.rows() }
+
+pub type DisplayObjects {}
+DisplayObjects is tables.Shared { name = "display_object" }
+
+pub fn display_objects() -> sql.Rows<DisplayObjects> { DisplayObjects.rows().read_only() }
+
+pub fn display_objects_for(_: Curator) -> sql.Writable<DisplayObjects, sql.Everyone> {
+  DisplayObjects.rows()
+}

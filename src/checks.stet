@@ -16,7 +16,7 @@ data Proposal is Json { object_ids: ObjectIds, schedule: format.Flat<Schedule> }
 fn check_group(_: SignedIn<Text>, request: http.Request, proposal: Proposal) -> Advice {
   schedule = proposal.schedule.value
   (group, cases) = db.snapshot(tx => {
-    (records.group(edit tx, proposal.object_ids, schedule), records.all_cases(edit tx))
+    (records.group(edit tx, proposal.object_ids, schedule), records.all_cases(edit tx, schedule))
   })
 
   request.compute(() => advice.advise(group, cases, schedule))

@@ -1,5 +1,6 @@
 // The tables. `stet test` checks every statement in the program against them.
 import server/db
+import server/db_rules
 import server/idempotency_sql
 
 pub type Migrations {}
@@ -76,6 +77,60 @@ pub Migrations is db.Schema {
           note text not null default '',
           recorded_by bigint not null references account);
         create index exposure_by_object on exposure (object_id, year)
+        """,
+    ),
+
+    // An id is made a range of one so that an exclusion constraint can compare it without an
+    // extension. display_object has its display's dates for the sake of that constraint.
+    db.step(
+      "create_display",
+      """
+        create table display (
+          id bigserial primary key,
+          title text not null,
+          case_id bigint not null references display_case,
+          first_day date not null,
+          last_day date not null,
+          monday numeric(4, 2) not null,
+          tuesday numeric(4, 2) not null,
+          wednesday numeric(4, 2) not null,
+          thursday numeric(4, 2) not null,
+          friday numeric(4, 2) not null,
+          saturday numeric(4, 2) not null,
+          sunday numeric(4, 2) not null,
+          humidity_min int not null,
+          humidity_max int not null,
+          lux int not null,
+          booked_by bigint not null references account,
+          unique (id, first_day, last_day),
+          constraint case_booked_once exclude using gist (
+            int8range(case_id, case_id, '[]') with &&, daterange(first_day, last_day, '[]') with &&));
+        create index display_by_case on display (case_id, last_day);
+        create table display_object (
+          display_id bigint not null,
+          object_id bigint not null references object,
+          first_day date not null,
+          last_day date not null,
+          primary key (display_id, object_id),
+          foreign key (display_id, first_day, last_day) references display (id, first_day, last_day)
+            on update cascade on delete cascade,
+          constraint object_booked_once exclude using gist (
+            int8range(object_id, object_id, '[]') with &&, daterange(first_day, last_day, '[]') with &&));
+        create index display_by_object on display_object (object_id, last_day);
+        alter table exposure add column display_id bigint references display on delete cascade;
+        create unique index exposure_by_display on exposure (display_id, object_id, year)
+        """,
+    ),
+
+    // This backs up the check in bookings.stet. It also refuses an object with no assessment, whose
+    // allowance is null. It isn't an `always`, since a conservator may lower an allowance later.
+    db_rules.on_insert(
+      "display_within_allowance",
+      "exposure",
+      """
+        new.display_id is null
+        or (select sum(lux_hours) from exposure where object_id = new.object_id and year = new.year)
+          <= (select yearly_lux_hours from assessment where object_id = new.object_id)
         """,
     ),
   ]

@@ -1,4 +1,5 @@
-// Each object's account of light. Conservators enter what it has had elsewhere, as on a loan.
+// Each object's account of light. A booking enters its own, and conservators enter what the object
+// has had elsewhere, as on a loan.
 import json { Json }
 import sql { Row }
 import time { Year }
@@ -38,7 +39,14 @@ fn add_exposure(
     """)))
 }
 
-data Exposure is Json, Row { id: Int, year: Int, lux_hours: LuxHours, note: Text, recorded_by: Int }
+data Exposure is Json, Row {
+  id: Int,
+  year: Int,
+  lux_hours: LuxHours,
+  display_id: Int?,
+  note: Text,
+  recorded_by: Int,
+}
 
 fn list_exposures(
   _: SignedIn<Text>,

@@ -2,6 +2,7 @@
 // which starts on Monday 2027-03-01.
 import json
 import keys { FakeKeys }
+import tasks
 import server/db { Schema }
 import server/scenarios { Reply, TestClient, anonymous, as_user }
 import server/test_db
@@ -354,5 +355,128 @@ test "only a conservator enters or corrects light, and may enter more than the a
     expect staff.curator.delete(entry).status() == 403
     expect staff.conservator.delete(entry).status() == 204
     expect staff.light_used(print) == "0.00"
+  })
+}
+
+// ## Bookings
+const may = ("2027-05-01", "2027-05-10")
+
+fn booking(case_id: Int, object_ids: List<Int>, dates: (Str, Str) = april, lux: Int = 50) -> Text {
+  proposal(object_ids, dates)
+    .text("title", "Treasures")
+    .put("case_id", case_id)
+    .object("humidity", json.object().put("min", 45).put("max", 55))
+    .put("lux", lux)
+    .finish()
+}
+
+fn Staff.book(
+  self,
+  case_id: Int,
+  object_ids: List<Int>,
+  dates: (Str, Str) = april,
+  lux: Int = 50,
+) -> Reply {
+  @curator.post("/displays", booking(case_id, object_ids, dates, lux))
+}
+
+fn objection(reply: Reply) -> Text {
+  expect reply.int_at("objections.size") == 1
+  reply.text_at("objections.0.reason")
+}
+
+test "only a curator books, and only what's cleared" {
+  with_server(() => {
+    staff = open_museum()
+    (east, vase, unknown) =
+      (staff.add_case(case("East")), staff.add_object(), staff.add_unassessed())
+    for other in [staff.conservator, admin()] {
+      expect other.post("/displays", booking(east, [vase])).status() == 403
+    }
+
+    refused = staff.book(east, [vase, unknown])
+    expect refused.status() == 409 and objection(refused) == "not_assessed"
+    expect objection(staff.book(east, [staff.add_object(assessment((46, 60)))]))
+      == "humidity_unsuitable"
+    expect staff.book(99, [vase]).text_at("code") == "unknown_case"
+    expect staff.book(east, [vase], ("2027-02-28", "2027-03-05")).text_at("code") == "in_the_past"
+    expect staff.light_used(vase) == "0.00"
+
+    expect staff.book(east, [vase], ("2027-03-01", "2027-03-05")).status() == 201
+    expect staff.light_used(vase) == "2500.00"
+  })
+}
+
+test "a year's displays share one allowance, whichever is booked first" {
+  with_server(() => {
+    staff = open_museum()
+    (east, print) = (staff.add_case(case("East")), staff.add_object(assessment(lux_hours: 9_000)))
+    (first, second) = each((april, may), (may, april))
+    expect staff.book(east, [print], first, lux: 50).status() == 201
+    expect staff.check([print], second).json_at("suitable_cases.0.lux") == range((30, 40))
+    expect objection(staff.book(east, [print], second, lux: 41)) == "light_allowance_exceeded"
+    expect staff.book(east, [print], second, lux: 40).status() == 201
+    expect staff.book(east, [print], ("2028-04-01", "2028-04-10"), lux: 90).status() == 201
+  })
+}
+
+test "a display over New Year is charged to both years" {
+  with_server(() => {
+    staff = open_museum()
+    (east, print) = (staff.add_case(case("East")), staff.add_object(assessment(lux_hours: 5_000)))
+    expect staff.book(east, [print], ("2027-12-27", "2028-01-10")).status() == 201
+    expect staff.light_used(print, 2027) == "2500.00" and staff.light_used(print, 2028) == "5000.00"
+
+    entry = staff.curator.get("/objects/{print}/exposures").int_at("items.0.id")
+    expect staff.conservator.delete("/exposures/{entry}").status() == 404
+  })
+}
+
+test "a case and an object are taken from the first day to the last, and no longer" {
+  with_server(() => {
+    staff = open_museum()
+    (east, west) = (staff.add_case(case("East")), staff.add_case(case("West")))
+    (vase, bowl) = (staff.add_object(), staff.add_object())
+    expect staff.book(east, [vase]).status() == 201
+    for dates in [
+      ("2027-03-20", "2027-04-01"),
+      ("2027-04-10", "2027-04-20"),
+      ("2027-03-20", "2027-04-20"),
+    ] {
+      expect objection(staff.book(east, [bowl], dates)) == "case_booked"
+      expect objection(staff.book(west, [vase], dates)) == "object_booked"
+      expect staff.check([bowl], dates).int_at("suitable_cases.0.case_id") == west
+    }
+
+    expect staff.book(east, [vase], ("2027-03-20", "2027-03-31")).status() == 201
+    expect staff.book(east, [vase], ("2027-04-11", "2027-04-20")).status() == 201
+  })
+}
+
+test "when curators race for a case, an object or the last of an allowance, one gets it" {
+  with_server(() => {
+    staff = open_museum()
+    (east, west) = (staff.add_case(case("East")), staff.add_case(case("West")))
+    (print, bowl) = (staff.add_object(assessment(lux_hours: 9_000)), staff.add_object())
+    curators = [staff.curator, hire("bo", :curator)]
+    bodies = each(
+      [booking(east, [print]), booking(east, [bowl])],
+      [booking(east, [bowl]), booking(west, [bowl])],
+      [booking(east, [print], april), booking(west, [print], may)],
+    )
+    statuses = tasks.map_index(2, at => curators[at].post("/displays", bodies[at]).status())
+    expect statuses.has(201) and statuses.has(409)
+  })
+}
+
+test "a booking that's sent again is charged once, whatever went wrong the first time" {
+  set_time_limit(5m)
+  with_server(() => {
+    staff = open_museum()
+    (east, vase) = (staff.add_case(case("East")), staff.add_object())
+    curator = staff.curator.with_header("idempotency-key", "k")
+    _ = simulate(() => curator.post("/displays", booking(east, [vase])))
+    expect curator.post("/displays", booking(east, [vase])).status() == 201
+    expect staff.light_used(vase) == "5000.00"
   })
 }

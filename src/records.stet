@@ -29,17 +29,36 @@ pub fn group(edit tx: Tx, ids: ObjectIds, schedule: Schedule) -> List<Exhibit> {
     group by object_id, year
     """)
 
+  booked = tx.all<Int>("""
+    select distinct object_id from {access.display_objects()}
+    where object_id = any({ids}) and first_day <= {schedule.last_day} and last_day >= {schedule.first_day}
+    """)
+
   registered.map(id => Exhibit {
     id,
     assessment: assessed.first_where(row => row.object_id == id)?.assessment,
     light_used: Map.of(totals.filter(row => row.object_id == id), row => (row.year, row.used)),
-    is_booked: false,
+    is_booked: booked.has(id),
   })
 }
 
-data CaseRow is Row { id: Int, name: Text, capability: Capability }
+pub fn all_cases(edit tx: Tx, schedule: Schedule) -> List<Case> {
+  tx.all<Case>("select * from {cases_during(schedule)} order by id")
+}
 
-pub fn all_cases(edit tx: Tx) -> List<Case> {
-  tx.all<CaseRow>("select * from {access.cases()} order by id")
-    .map(row => Case { id: row.id, name: row.name, capability: row.capability, is_booked: false })
+// Fails with 400 if there's no such case.
+pub fn case(edit tx: Tx, id: Int, schedule: Schedule) -> Case {
+  tx.find<Case>(cases_during(schedule), id)
+    else fail error.with_field(error.bad_request("isn't a case", code: "unknown_case"), "case_id")
+}
+
+fn cases_during(schedule: Schedule) -> sql.Rows<Case> {
+  """
+    select *, exists (
+      select 1 from {access.displays()}
+      where display.case_id = display_case.id
+        and display.first_day <= {schedule.last_day} and display.last_day >= {schedule.first_day}
+    ) as is_booked
+    from {access.cases()}
+    """
 }

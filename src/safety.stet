@@ -1,6 +1,7 @@
 // What it means for a group to be safe in a case. The spec functions say that in SPEC.md's words,
 // and the code that advises and clears is proved against them, so they must never call that code.
 import json { Json }
+import sql { Row }
 import time { Year }
 import ./conditions { Assessment, Capability, Humidity, Lux, LuxHours }
 import ./schedule { OpenYear, Schedule, hours_open, lists_years }
@@ -18,6 +19,7 @@ pub data Exhibit {
 
 // A case as it stands for one proposal.
 pub data Case { id: Int, name: Text, capability: Capability, is_booked: Bool }
+pub Case is Row
 
 pub data Settings { humidity: Humidity, lux: Lux }
 pub Settings is Json

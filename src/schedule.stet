@@ -2,6 +2,7 @@
 import json { Json }
 import sql { Row }
 import time { Date, Year }
+import ./conditions { Lux, LuxHours }
 
 pub type Hours = Decimal(2)
 pub type DailyHours = Hours where 0 <= it <= 24
@@ -41,6 +42,9 @@ pub spec fn hours_open(schedule: Schedule, year: Int) -> Hours {
 pub type TotalHours = Hours where 0 <= it <= 1_000_000
 pub data OpenYear { year: Year, hours: TotalHours }
 pub OpenYear is Json
+
+// Both types count in hundredths, so this is exact.
+pub fn OpenYear.light_at(self, lux: Lux) -> LuxHours { LuxHours.units(@hours.units * lux) }
 
 // Says that `years` has each year of the schedule once, with all of the hours that it's open then.
 pub spec fn lists_years(years: [OpenYear], schedule: Schedule) -> Bool {

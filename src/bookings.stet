@@ -1,0 +1,105 @@
+// Curators book displays. A booking takes its case and its objects for its dates, and enters its
+// light in each object's account.
+import error
+import format
+import json { Json }
+import sql { Row }
+import time { Date }
+import server/db { Tx }
+import server/http
+import server/row
+import server/verbs { Verbs }
+import ./access { Curator }
+import ./calendar
+import ./clearance { Objection }
+import ./conditions { Humidity, Lux, LuxHours }
+import ./records { ObjectIds }
+import ./safety { Case, Exhibit, Settings }
+import ./schedule { Schedule }
+
+pub fn add_routes(edit router: http.Router<Text>) { router.change("POST /displays", book) }
+
+type Title = Text where 1 <= it.char_count() <= 200
+
+data NewDisplay is Json {
+  title: Title,
+  case_id: Int,
+  object_ids: ObjectIds,
+  schedule: format.Flat<Schedule>,
+  settings: format.Flat<Settings>,
+}
+
+data Booked is Json { id: Int }
+data Refused is Json { error: Text, code: Text, objections: List<Objection> }
+
+// The transaction is serializable, so what's read here is still so when the booking is saved.
+fn book(curator: Curator, edit tx: Tx, new: NewDisplay) -> http.Response {
+  (schedule, settings) = (new.schedule.value, new.settings.value)
+  if schedule.first_day < calendar.today() {
+    fail error.with_field(
+      error.bad_request("can't be in the past", code: "in_the_past"),
+      "first_day",
+    )
+  }
+
+  group = records.group(edit tx, new.object_ids, schedule)
+  case = records.case(edit tx, new.case_id, schedule)
+  objections = clearance.objections(group, case, schedule, settings)
+  if not objections.is_empty() {
+    refused = Refused { error: "That display isn't cleared.", code: "not_cleared", objections }
+    return http.json(409, json.encode(refused))
+  }
+
+  id = save(edit tx, curator, new.title, group, case, schedule, settings)
+  http.json(201, json.encode(Booked { id })).any_repeat()
+}
+
+data Member is Row { display_id: Int, object_id: Int, first_day: Date, last_day: Date }
+
+data Charge is Row {
+  display_id: Int,
+  object_id: Int,
+  year: Int,
+  lux_hours: LuxHours,
+  recorded_by: Int,
+}
+
+fn save(
+  edit tx: Tx,
+  curator: Curator,
+  title: Str,
+  group: [Exhibit],
+  case: Case,
+  schedule: Schedule,
+  settings: Settings,
+) -> Int {
+  proved require safety.is_safe(group, case, schedule, settings)
+
+  Schedule { first_day, last_day, open_hours: week } = schedule
+  display_id = row.required(tx.execute_one<Int>("""
+    insert into {access.displays_for(curator)} (
+      title, case_id, first_day, last_day,
+      monday, tuesday, wednesday, thursday, friday, saturday, sunday,
+      humidity_min, humidity_max, lux, booked_by)
+    values (
+      {title}, {case.id}, {first_day}, {last_day},
+      {week.monday}, {week.tuesday}, {week.wednesday}, {week.thursday}, {week.friday},
+      {week.saturday}, {week.sunday},
+      {settings.humidity.min}, {settings.humidity.max}, {settings.lux}, {curator.account_id})
+    returning id
+    """))
+
+  members = group.map(exhibit => Member { display_id, object_id: exhibit.id, first_day, last_day })
+  _ = tx.insert_all(access.display_objects_for(curator), members)
+
+  charges = schedule.years().flat_map(open => group.map(exhibit => Charge {
+    display_id,
+    object_id: exhibit.id,
+    year: open.year,
+    lux_hours: open.light_at(settings.lux),
+    recorded_by: curator.account_id,
+  }))
+
+  _ = tx.insert_all(access.display_light_for(curator), charges)
+  display_id
+}
