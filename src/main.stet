@@ -13,6 +13,7 @@ import ./access { Role }
 import ./accounts
 import ./calendar
 import ./database
+import ./displays
 import ./bookings
 import ./exposures
 import ./checks
@@ -30,6 +31,7 @@ fn add_routes(edit router: http.Router<Text>) {
   checks.add_routes(edit router)
   exposures.add_routes(edit router)
   bookings.add_routes(edit router)
+  displays.add_routes(edit router)
   router.health("/healthz", () => true)
 }
 

@@ -480,3 +480,67 @@ test "a booking that's sent again is charged once, whatever went wrong the first
     expect staff.light_used(vase) == "5000.00"
   })
 }
+
+// ## Booked displays
+test "a booked display is shown as it was booked, and doesn't count against itself" {
+  with_server(() => {
+    staff = open_museum()
+    (east, print) = (staff.add_case(case("East")), staff.add_object(assessment(lux_hours: 5_000)))
+    shown = staff.conservator.get("/displays/{staff.book(east, [print]).int_at("id")}")
+    expect shown.json_at("is_cleared") == "true" and shown.json_at("object_ids") == "[{print}]"
+    expect shown.json_at("humidity") == range((45, 55)) and shown.int_at("lux") == 50
+    expect (shown.text_at("first_day"), shown.text_at("last_day")) == ("2027-04-01", "2027-04-10")
+    expect staff.curator.get("/displays/99").status() == 404
+  })
+}
+
+test "each day's hours are stored and charged as that day's" {
+  with_server(() => {
+    staff = open_museum()
+    (east, vase) = (staff.add_case(case("East")), staff.add_object())
+    week = `{"monday":0.00,"tuesday":1.25,"wednesday":2.00,"thursday":3.00,"friday":4.00,"saturday":5.00,"sunday":6.00}`
+    body = booking(east, [vase], ("2027-03-01", "2027-03-02"))
+      .replace(json.encode(samples.hundred_hours().open_hours), week)
+    id = staff.curator.post("/displays", body).int_at("id")
+    expect staff.curator.get("/displays/{id}").json_at("open_hours") == week
+    expect staff.light_used(vase) == "62.50"
+  })
+}
+
+test "a display stops being cleared when the records change under it" {
+  with_server(() => {
+    staff = open_museum()
+    east = staff.add_case(case("East"))
+    print = staff.add_object(assessment(lux_hours: 5_000, keep_away_from: ["oak"]))
+    id = staff.book(east, [print]).int_at("id")
+
+    (conservator, path) = (staff.conservator, "/objects/{print}/assessment")
+    (change, reason) = match each(0..5) {
+      0 => (conservator.delete(path), "not_assessed")
+      1 => (conservator.put(path, assessment((50, 60))), "humidity_unsuitable")
+      2 => (conservator.put(path, assessment(lux_hours: 4_999)), "light_allowance_exceeded")
+      3 => (expose(conservator, print, 2027, 1), "light_allowance_exceeded")
+      else => (conservator.put("/cases/{east}", case("East", made_of: ["oak"])), "harmed_by_case")
+    }
+
+    expect change.status() < 300
+    shown = staff.curator.get("/displays/{id}")
+    expect shown.json_at("is_cleared") == "false" and objection(shown) == reason
+    expect staff.curator.get("/displays").json_at("items.0") == shown.body
+  })
+}
+
+test "displays are listed by object, by case and by date" {
+  with_server(() => {
+    staff = open_museum()
+    (east, west) = (staff.add_case(case("East")), staff.add_case(case("West")))
+    (vase, bowl) = (staff.add_object(), staff.add_object())
+    _ = staff.book(east, [vase], april)
+    later = staff.book(west, [bowl], may).int_at("id")
+    expect staff.curator.get("/displays?since=2027-04-10").int_at("items.size") == 2
+    for query in ["object_id={bowl}", "case_id={west}", "since=2027-04-11"] {
+      listed = staff.curator.get("/displays?{query}")
+      expect listed.int_at("items.size") == 1 and listed.int_at("items.0.id") == later
+    }
+  })
+}

@@ -1,4 +1,5 @@
-// Reads the stored facts that the rules are applied to.
+// Reads the stored facts that the rules are applied to. To check a display that's already
+// booked, pass its id as `other_than`, so that it doesn't count against itself.
 import error
 import sql { Row }
 import time { Year }
@@ -15,7 +16,12 @@ data Assessed is Row { object_id: Int, assessment: Assessment }
 data YearTotal is Row { object_id: Int, year: Year, used: LightUsed }
 
 // Returns the objects in order of their ids, or fails with 400 if one isn't registered.
-pub fn group(edit tx: Tx, ids: ObjectIds, schedule: Schedule) -> List<Exhibit> {
+pub fn group(
+  edit tx: Tx,
+  ids: ObjectIds,
+  schedule: Schedule,
+  other_than: Int? = none,
+) -> List<Exhibit> {
   registered = tx.all<Int>("select id from {access.objects()} where id = any({ids}) order by id")
   if ids.keys().first_where(id => not registered.has(id)) is some(id) {
     refusal = error.bad_request("has {id}, which isn't registered", code: "unknown_object")
@@ -26,12 +32,14 @@ pub fn group(edit tx: Tx, ids: ObjectIds, schedule: Schedule) -> List<Exhibit> {
   totals = tx.all<YearTotal>("""
     select object_id, year, sum(lux_hours) as used from {access.exposures()}
     where object_id = any({ids}) and year between {schedule.first_day.year} and {schedule.last_day.year}
+      and (display_id is null or display_id is distinct from {other_than})
     group by object_id, year
     """)
 
   booked = tx.all<Int>("""
     select distinct object_id from {access.display_objects()}
     where object_id = any({ids}) and first_day <= {schedule.last_day} and last_day >= {schedule.first_day}
+      and display_id is distinct from {other_than}
     """)
 
   registered.map(id => Exhibit {
@@ -43,20 +51,20 @@ pub fn group(edit tx: Tx, ids: ObjectIds, schedule: Schedule) -> List<Exhibit> {
 }
 
 pub fn all_cases(edit tx: Tx, schedule: Schedule) -> List<Case> {
-  tx.all<Case>("select * from {cases_during(schedule)} order by id")
+  tx.all<Case>("select * from {cases_during(schedule, none)} order by id")
 }
 
 // Fails with 400 if there's no such case.
-pub fn case(edit tx: Tx, id: Int, schedule: Schedule) -> Case {
-  tx.find<Case>(cases_during(schedule), id)
+pub fn case(edit tx: Tx, id: Int, schedule: Schedule, other_than: Int? = none) -> Case {
+  tx.find<Case>(cases_during(schedule, other_than), id)
     else fail error.with_field(error.bad_request("isn't a case", code: "unknown_case"), "case_id")
 }
 
-fn cases_during(schedule: Schedule) -> sql.Rows<Case> {
+fn cases_during(schedule: Schedule, other_than: Int?) -> sql.Rows<Case> {
   """
     select *, exists (
       select 1 from {access.displays()}
-      where display.case_id = display_case.id
+      where display.case_id = display_case.id and display.id is distinct from {other_than}
         and display.first_day <= {schedule.last_day} and display.last_day >= {schedule.first_day}
     ) as is_booked
     from {access.cases()}

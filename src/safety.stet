@@ -23,6 +23,7 @@ pub Case is Row
 
 pub data Settings { humidity: Humidity, lux: Lux }
 pub Settings is Json
+pub Settings is Row
 
 // ## The rules
 pub spec fn is_safe(group: [Exhibit], case: Case, schedule: Schedule, settings: Settings) -> Bool {
