@@ -13,6 +13,7 @@ import ./access { Role }
 import ./accounts
 import ./calendar
 import ./database
+import ./endings
 import ./displays
 import ./bookings
 import ./exposures
@@ -32,6 +33,7 @@ fn add_routes(edit router: http.Router<Text>) {
   exposures.add_routes(edit router)
   bookings.add_routes(edit router)
   displays.add_routes(edit router)
+  endings.add_routes(edit router)
   router.health("/healthz", () => true)
 }
 

@@ -4,7 +4,7 @@ import json
 import keys { FakeKeys }
 import tasks
 import server/db { Schema }
-import server/scenarios { Reply, TestClient, anonymous, as_user }
+import server/scenarios { Reply, TestClient, anonymous, as_user, day, kill, start, wait }
 import server/test_db
 import ./samples
 
@@ -542,5 +542,77 @@ test "displays are listed by object, by case and by date" {
       listed = staff.curator.get("/displays?{query}")
       expect listed.int_at("items.size") == 1 and listed.int_at("items.0.id") == later
     }
+  })
+}
+
+// ## Cancelling and closing
+// Time passes quickest while the server is off.
+fn skip_days(days: Int) {
+  kill()
+  wait(day * days)
+  start([])
+}
+
+fn close(client: TestClient, id: Int, last_day: Str) -> Reply {
+  client.post("/displays/{id}/close", json.object().text("last_day", last_day).finish())
+}
+
+test "cancelling gives back the case, the objects and the light of that display alone" {
+  with_server(() => {
+    staff = open_museum()
+    (east, vase) = (staff.add_case(case("East")), staff.add_object())
+    (id, _) = (staff.book(east, [vase], april).int_at("id"), staff.book(east, [vase], may, lux: 30))
+    expect staff.conservator.delete("/displays/{id}").status() == 403
+
+    skip_days(30)  // It's the eve of the opening.
+    expect staff.curator.delete("/displays/{id}").status() == 204
+    expect staff.light_used(vase) == "3000.00"
+    expect staff.book(east, [vase], april).status() == 201
+  })
+}
+
+test "a display that has opened keeps the light that it's had" {
+  with_server(() => {
+    staff = open_museum()
+    (east, vase) = (staff.add_case(case("East")), staff.add_object())
+    id = staff.book(east, [vase]).int_at("id")
+    expect close(staff.curator, id, "2027-03-31").text_at("code") == "bad_last_day"
+
+    skip_days(31)
+    expect staff.curator.delete("/displays/{id}").text_at("code") == "already_opened"
+
+    skip_days(3)
+    for last_day in ["2027-04-03", "2027-04-11"] {
+      expect close(staff.curator, id, last_day).text_at("code") == "bad_last_day"
+    }
+
+    expect close(staff.conservator, id, "2027-04-04").status() == 403
+    expect close(staff.curator, id, "2027-04-04").status() == 204
+    expect staff.light_used(vase) == "2000.00"
+    expect staff.book(east, [vase], ("2027-04-05", "2027-04-10")).status() == 201
+  })
+}
+
+test "a long display can be closed after it has lost its clearance" {
+  with_server(() => {
+    staff = open_museum()
+    (east, vase) = (staff.add_case(case("East")), staff.add_object())
+    id = staff.book(east, [vase], ("2027-12-22", "2029-01-10")).int_at("id")
+    expect expose(staff.conservator, vase, 2028, 7).status() == 201
+    expect staff.conservator.delete("/objects/{vase}/assessment").status() == 204
+
+    expect close(staff.curator, id, "2028-01-02").status() == 204
+    expect [2027, 2028, 2029].map(year => staff.light_used(vase, year)).join(" ")
+      == "5000.00 1007.00 0.00"
+  })
+}
+
+test "a display opens by the museum's date, and not by UTC's" {
+  // It's 09:00 UTC on the first of March, which is still February in Pago Pago.
+  test_db.run(main, database.Migrations.steps, settings: ["TIME_ZONE=Pacific/Pago_Pago"], () => {
+    staff = open_museum()
+    (east, vase) = (staff.add_case(case("East")), staff.add_object())
+    id = staff.book(east, [vase], ("2027-03-01", "2027-03-10")).int_at("id")
+    expect staff.curator.delete("/displays/{id}").status() == 204
   })
 }

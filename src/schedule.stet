@@ -65,3 +65,36 @@ pub fn Schedule.years(self) -> List<OpenYear> {
 
   years
 }
+
+// ## Ending early
+spec fn has_day(schedule: Schedule, day: Date) -> Bool {
+  schedule.first_day <= day <= schedule.last_day
+}
+
+// Today counts as a day that has been shown, since the lights may already be on.
+pub fn Schedule.has_opened_by(self, today: Date) -> Bool {
+  claim every day: Date {
+    if has_day(self, day) and day <= today { result }
+  }
+
+  @first_day <= today
+}
+
+// Returns the schedule with an earlier last day, unless that would take back a day it has had.
+pub fn Schedule.cut_short(self, last_day: Date, today: Date) -> Schedule? {
+  claim (result is not none) == (has_day(self, last_day) and last_day >= today)
+  claim if result is some(shorter) {
+    shorter.last_day == last_day and shorter.open_hours == @open_hours
+  }
+
+  // No day is added, and none that has been shown is lost.
+  claim if result is some(shorter) {
+    every day: Date {
+      (if has_day(shorter, day) { has_day(self, day) })
+        and if has_day(self, day) and day <= today { has_day(shorter, day) }
+    }
+  }
+
+  if last_day < @first_day or last_day > @last_day or last_day < today { return none }
+  Schedule { ..self, last_day }
+}
