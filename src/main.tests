@@ -2,8 +2,12 @@
 // which starts on Monday 2027-03-01.
 import json
 import keys { FakeKeys }
+import sim
+import sql
 import tasks
-import server/db { Schema }
+import server/access_test { Customer }
+import server/db { Db, Schema }
+import server/request_search
 import server/scenarios { Reply, TestClient, anonymous, as_user, day, kill, start, wait }
 import server/test_db
 import ./samples
@@ -615,4 +619,90 @@ test "a display opens by the museum's date, and not by UTC's" {
     id = staff.book(east, [vase], ("2027-03-01", "2027-03-10")).int_at("id")
     expect staff.curator.delete("/displays/{id}").status() == 204
   })
+}
+
+// ## The database's own rules
+// Returns the name of the constraint that refuses the statement, or any other failure's message.
+fn refused_by(statement: Sql) -> Text? {
+  with db.Pool = db.new_pool(), Db = test_db.of_scene() {
+    db.transaction(tx => tx.execute(db.unchecked(statement))) catch e {
+      return match e.cause {
+        :duplicate(name) | :constraint(name) => name
+        else => "{e}"
+      }
+    }
+  }
+
+  none
+}
+
+test "the database refuses an overlap or an overspent allowance from any code" {
+  with_server(() => {
+    staff = open_museum()
+    (east, west) = (staff.add_case(case("East")), staff.add_case(case("West")))
+    (print, bowl) = (staff.add_object(assessment(lux_hours: 5_001)), staff.add_object())
+    expect staff.add_unassessed() == 3
+    expect staff.book(east, [print]).int_at("id") == 1
+      and staff.book(west, [bowl]).int_at("id") == 2
+
+    expect refused_by("update display set case_id = 1 where id = 2") == "case_booked_once"
+    expect refused_by("update display_object set object_id = 1") == "object_booked_once"
+
+    // The columns are id, object_id, year, lux_hours, note, recorded_by and display_id.
+    rule = "it broke the rule display_within_allowance"
+    expect refused_by("insert into exposure values (90, 1, 2027, 1.01, '', 1, 2)") == rule
+    expect refused_by("insert into exposure values (90, 3, 2027, 0, '', 1, 2)") == rule
+    expect refused_by("insert into exposure values (90, 1, 2027, 1, '', 1, 2)") is none
+  })
+}
+
+// ## Every route
+fn set_up_staff(name: Str) -> Customer {
+  staff = Staff {
+    curator: hire("{name} curator", :curator),
+    conservator: hire("{name} conservator", :conservator),
+  }
+
+  for material in ["lead", "oak", "silver", "wool"] {
+    _ = add_material(staff.conservator, material)
+  }
+
+  east = staff.add_case(case("{name} east", made_of: ["lead", "silver"]))
+  _ = staff.conservator.put("/cases/{east}", case("{name} east", made_of: ["lead", "oak"]))
+  print = staff.add_object(assessment(lux_hours: 10_000))
+  spare = staff.add_object(assessment(made_of: ["lead", "oak"], keep_away_from: ["silver", "wool"]))
+  _ = expose(staff.conservator, spare, 2027, 1_000)
+  _ = staff.light_used(print)
+  _ = staff.check([print, spare])
+  _ = staff.book(east, [spare], may)
+  _ = close(staff.curator, staff.book(east, [print]).int_at("id"), "2027-04-09")
+
+  Customer {
+    people: [staff.conservator, staff.curator],
+    never_changes: [
+      ([staff.curator], "select * from assessment"),
+      ([staff.curator], "select * from display_case"),
+      ([staff.curator], "select * from material"),
+      ([staff.curator], "select * from exposure where display_id is null"),
+      ([staff.conservator], "select * from display"),
+      ([staff.conservator], "select * from exposure where display_id is not null"),
+      ([staff.conservator, staff.curator], "select id, name, role, token_hash::text from account"),
+    ],
+  }
+}
+
+// This finds each route by itself, including any that's added later.
+test "no route lets a curator or a conservator do the other's job" {
+  set_time_limit(5m)
+  access_test.run(
+    with_server,
+    set_up_staff,
+    [:shared("/*"), :untested("/accounts/*")],
+    read_rows: test_db.rows,
+  )
+}
+
+test "no sequence of requests gets a 500" (seed: sim.Seed) {
+  set_time_limit(5m)
+  request_search.run(with_server, seed, set_up_staff)
 }
