@@ -25,14 +25,20 @@ import ./objects
 
 fn add_routes(edit router: http.Router<Text>) {
   accounts.add_routes(edit router)
-  objects.add_routes(edit router)
   materials.add_routes(edit router)
+  objects.add_routes(edit router)
   assessments.add_routes(edit router)
-  cases.add_routes(edit router)
-  checks.add_routes(edit router)
   exposures.add_routes(edit router)
-  bookings.add_routes(edit router)
-  displays.add_routes(edit router)
+  cases.add_routes(edit router)
+
+  // These compare each object of a group with every other, and a check with every case too.
+  // The largest check takes about a second.
+  router.with(http.Options { cpu: 5s }, group => {
+    checks.add_routes(edit group)
+    bookings.add_routes(edit group)
+    displays.add_routes(edit group)
+  })
+
   endings.add_routes(edit router)
   router.health("/healthz", () => true)
 }

@@ -1,0 +1,155 @@
+#!/usr/bin/env python3
+"""Sends the built server the largest requests that its limits allow, and races bookings at it."""
+import http.client
+import json
+import os
+import subprocess
+import time
+from concurrent.futures import ThreadPoolExecutor
+
+ADMIN = "the-admin-token-for-this-script"
+OBJECTS, CASES, MATERIALS = 200, 2000, 50
+DAYS = ["monday", "tuesday", "wednesday", "thursday", "friday", "saturday", "sunday"]
+
+
+def send(token, method, path, body=None):
+    connection = http.client.HTTPConnection("127.0.0.1", int(os.environ["PORT"]), timeout=60)
+    headers = {"authorization": f"Bearer {token}", "content-type": "application/json"}
+    connection.request(method, path, None if body is None else json.dumps(body), headers)
+    reply = connection.getresponse()
+    text = reply.read()
+    connection.close()
+    return reply.status, text
+
+
+def call(token, method, path, body=None, expected=(200, 201, 204)):
+    status, text = send(token, method, path, body)
+    assert status in expected, (method, path, status, text[:500])
+    return json.loads(text) if text else None
+
+
+def timed(name, *args):
+    began = time.monotonic()
+    reply = call(*args)
+    print(f"{name}: {time.monotonic() - began:.2f} s", flush=True)
+    return reply
+
+
+def wait_for_server():
+    for _ in range(600):
+        try:
+            if send(ADMIN, "GET", "/healthz")[0] == 200:
+                return
+        except OSError:
+            pass
+        time.sleep(0.1)
+    raise SystemExit("the server didn't start")
+
+
+def hire(role):
+    account = call(ADMIN, "POST", "/accounts", {"name": role, "role": role})["id"]
+    return call(ADMIN, "POST", f"/accounts/{account}/token")["token"]
+
+
+def dates(first_day, last_day):
+    return {"first_day": first_day, "last_day": last_day, "open_hours": dict.fromkeys(DAYS, 10)}
+
+
+def run():
+    curator, conservator = hire("curator"), hire("conservator")
+
+    # Lists that have nothing in common take the longest to compare.
+    inert, harmful = ([f"{kind}{n}".ljust(60, "x") for n in range(MATERIALS)] for kind in "ih")
+    for name in inert + harmful:
+        call(conservator, "POST", "/materials", {"name": name})
+
+    def case(n):
+        return {
+            "name": f"Case {n}",
+            "humidity": {"min": 0, "max": 100},
+            "narrowest_humidity_span": 0,
+            "lux": {"min": 1, "max": 300},
+            "made_of": inert,
+            "is_in_service": True,
+        }
+
+    cases = [call(conservator, "POST", "/cases", case(n))["id"] for n in range(CASES)]
+    assert call(conservator, "POST", "/cases", case(CASES), [409])["code"] == "too_many_cases"
+
+    objects = [
+        call(curator, "POST", "/objects", {"accession_number": f"A.{n}", "title": "Coin"})["id"]
+        for n in range(OBJECTS)
+    ]
+
+    def assess(ids, made_of, keep_away_from, yearly_lux_hours=1_000_000):
+        for object_id in ids:
+            call(conservator, "PUT", f"/objects/{object_id}/assessment", {
+                "humidity": {"min": 40, "max": 60},
+                "yearly_lux_hours": yearly_lux_hours,
+                "made_of": made_of,
+                "keep_away_from": keep_away_from,
+            })
+
+    longest = {"object_ids": objects, **dates("3000-01-01", "3025-12-31")}
+
+    def check(name):
+        return timed(name, curator, "POST", "/checks", longest)
+
+    assess(objects, harmful, harmful)
+    advice = check("every object harms every other")
+    assert len(advice["separations"]) == len(advice["suggested_split"]["groups"]) == OBJECTS
+
+    assess(objects, inert, inert, yearly_lux_hours=4_000)
+    advice = check("every case harms every object")
+    assert len(advice["unsuitable_cases"]) == CASES
+    assert advice["suggested_split"]["left_out"] == objects
+
+    assess(objects, inert, harmful)
+    advice = check("every case suits")
+    assert len(advice["suitable_cases"]) == CASES
+    assert advice["suitable_cases"][0]["lux"]["max"] == 1_000_000 // 3_660
+
+    call(conservator, "DELETE", f"/objects/{objects[0]}/assessment")
+    advice = check("one object is unassessed")
+    assert advice["suggested_split"]["groups"][0]["object_ids"] == objects[1:]
+    assess(objects[:1], inert, harmful)
+
+    settings = {"title": "Hoard", "humidity": {"min": 40, "max": 60}, "lux": 50}
+    for n in range(20):
+        span = dates(f"{3000 + 26 * n}-01-01", f"{3025 + 26 * n}-12-31")
+        booking = {**longest, **span, **settings, "case_id": cases[0]}
+        if n == 0:
+            display = timed("the largest booking", curator, "POST", "/displays", booking)["id"]
+        else:
+            call(curator, "POST", "/displays", booking)
+
+    page = timed("a full page of those", curator, "GET", "/displays")
+    assert [shown["is_cleared"] for shown in page["items"]] == [True] * 20
+    timed("closing one", curator, "POST", f"/displays/{display}/close", {"last_day": "3000-01-02"})
+    assert call(curator, "GET", f"/objects/{objects[0]}/light/3000")["used"] == 1_000
+
+    # Twelve bookings of 5,000 lux-hours each arrive at once, and there's room for three.
+    assess(objects[:1], inert, harmful, yearly_lux_hours=15_000)
+
+    def book_month(month):
+        span = dates(f"2900-{month:02}-01", f"2900-{month:02}-10")
+        booking = {"object_ids": objects[:1], **span, **settings, "case_id": cases[month]}
+        return send(curator, "POST", "/displays", booking)[0]
+
+    with ThreadPoolExecutor(12) as pool:
+        statuses = sorted(pool.map(book_month, range(1, 13)))
+    assert statuses == [201] * 3 + [409] * 9, statuses
+    assert call(curator, "GET", f"/objects/{objects[0]}/light/2900")["left"] == 0
+
+
+with open("server.log", "w") as log:
+    server = subprocess.Popen([os.environ["PROGRAM"]], env={**os.environ, "ADMIN_TOKEN": ADMIN}, stderr=log)
+    try:
+        wait_for_server()
+        run()
+    except BaseException:
+        print(*open("server.log").readlines()[-20:], sep="")
+        raise
+    finally:
+        server.terminate()
+        server.wait()
