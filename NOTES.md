@@ -23,3 +23,27 @@ SPEC.md leaves these open. Each says what the program does until the owner decid
 5. If a case would suit my group, I'm told of it.
 6. No case and no object is booked for two displays on the same day.
 7. Light that an object has already had on display is never forgotten.
+
+## Other rules
+- Everyone who is signed in works for the one museum, and may read all of its objects, cases and
+  displays. An admin can't assess or book.
+- An object's own materials don't count against it. Harm has a direction, but one direction is
+  enough to separate a pair.
+- An assessment doesn't expire. A new one replaces the last, which isn't kept.
+- A case's lighting has a dimmest setting of at least 1 lux, so an object whose allowance is spent
+  isn't offered a dark case.
+- A case holds one display at a time, and a display's first and last days both count. To change its
+  group or its settings, cancel it or close it, and book another.
+- The same weekly hours apply throughout a display. Holidays are charged as open days.
+- A display can't be booked to start before today, though past dates can be checked. A conservator
+  enters earlier light as an exposure, which may be over the allowance.
+- From its first day, a display can't be cancelled, and can't be closed earlier than today. So its
+  days until then stay charged, even if the objects were never installed.
+- A display that has lost its clearance keeps its case, its objects and its light until a curator
+  cancels it or closes it.
+- Accession numbers are unique, whatever their case. Materials are named in lower case, and have to
+  be on the museum's list.
+- Objects, cases and materials aren't deleted. A case is retired by taking it out of service.
+- A group has at most 200 objects, a list of materials 50, and the museum 2,000 cases. A display's
+  last year is at most 25 after its first. An allowance or an exposure is at most a billion
+  lux-hours.

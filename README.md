@@ -1,3 +1,127 @@
 # Sharing a display case
 
-An HTTP service on Postgres that finds which museum objects can share a display case. SPEC.md describes it.
+An HTTP service for a museum, which keeps its data in Postgres. Conservators record what each object
+can tolerate: a humidity range, a yearly allowance of light, and materials to keep it away from. A
+curator proposes a group and some dates, and gets the cases that suit it with their settings, or the
+objects that have to be separated. Booking a display takes its light from each object's allowance.
+
+NOTES.md has the open questions, and the rules that the spec leaves to the program.
+
+## Running it
+
+Postgres 14 or later has to be installed. This builds the server and runs it on a development
+database:
+
+    export ADMIN_TOKEN=$(openssl rand -hex 16)
+    stet run
+
+`stet release` builds one to deploy. Its settings are `DATABASE_URL`, `ADMIN_TOKEN`, `HOST`
+(127.0.0.1), `PORT` (8080), `HOSTS` (the names that it answers to) and `TIME_ZONE` (the museum's, as
+in `Europe/Berlin`, or else UTC).
+
+## An example
+
+In another shell with the same `ADMIN_TOKEN`, on an empty database:
+
+```sh
+api() { curl -s -X "$2" "127.0.0.1:8080$3" -H "Authorization: Bearer $1" ${4:+--json} ${4:+"$4"}; echo; }
+
+api $ADMIN_TOKEN POST /accounts '{"name": "Ann", "role": "curator"}'
+api $ADMIN_TOKEN POST /accounts '{"name": "Con", "role": "conservator"}'
+ann=$(api $ADMIN_TOKEN POST /accounts/2/token | cut -d'"' -f4)
+con=$(api $ADMIN_TOKEN POST /accounts/3/token | cut -d'"' -f4)
+
+api $con POST /materials '{"name": "silver"}'
+api $con POST /materials '{"name": "wool"}'
+api $con POST /cases '{"name": "East", "humidity": {"min": 30, "max": 70},
+  "narrowest_humidity_span": 4, "lux": {"min": 30, "max": 300}, "made_of": [], "is_in_service": true}'
+
+api $ann POST /objects '{"accession_number": "T.12", "title": "Shawl"}'
+api $ann POST /objects '{"accession_number": "M.7", "title": "Spoon"}'
+api $con PUT /objects/1/assessment '{"humidity": {"min": 45, "max": 55},
+  "yearly_lux_hours": 15000, "made_of": ["wool"], "keep_away_from": []}'
+api $con PUT /objects/2/assessment '{"humidity": {"min": 20, "max": 50},
+  "yearly_lux_hours": 1000000, "made_of": ["silver"], "keep_away_from": ["wool"]}'
+
+when='"first_day": "2040-04-01", "last_day": "2040-04-28", "open_hours": {"monday": 0,
+  "tuesday": 7.5, "wednesday": 7.5, "thursday": 7.5, "friday": 7.5, "saturday": 8, "sunday": 6}'
+
+# The spoon has to be kept apart from the shawl's wool.
+api $ann POST /checks '{"object_ids": [1, 2], '"$when"'}'
+
+# By itself, the shawl can go in East at 45 to 55%, and 30 to 85 lux for those 176 hours.
+api $ann POST /checks '{"object_ids": [1], '"$when"'}'
+
+# At 50 lux, that leaves it 6,200 lux-hours for the year.
+api $ann POST /displays '{"title": "Shawls", "case_id": 1, "object_ids": [1], '"$when"',
+  "humidity": {"min": 45, "max": 55}, "lux": 50}'
+api $ann GET /objects/1/light/2040
+```
+
+## Routes
+
+Each needs a bearer token, apart from `GET /healthz`. A list has `items` and `next`, and takes
+`limit` and `after`. A write that's sent again with the same `Idempotency-Key` header isn't done
+twice, unless it asks for a token.
+
+| Route | Who | What it does |
+|-|-|-|
+| `POST /accounts` | admin | Adds a `curator`, a `conservator` or an `admin` |
+| `POST /accounts/:id/token` | admin | Issues a token, and ends the account's last one |
+| `POST /materials` | conservator | Adds a name that assessments and cases may use |
+| `POST /objects` | anyone | Registers an object |
+| `PUT`, `DELETE /objects/:id/assessment` | conservator | Records or withdraws its assessment |
+| `POST /objects/:id/exposures` | conservator | Enters light from elsewhere: `year`, `lux_hours` and a `note` |
+| `DELETE /exposures/:id` | conservator | Removes such an entry |
+| `POST /cases`, `PUT /cases/:id` | conservator | Describes a case |
+| `POST /checks` | anyone | Compares a group with every case, and reserves nothing |
+| `POST /displays` | curator | Books a display, or answers 409 with `objections` |
+| `DELETE /displays/:id` | curator | Cancels one that hasn't opened |
+| `POST /displays/:id/close` | curator | Gives one an earlier `last_day` |
+| `GET /materials`, `/cases`, `/cases/:id` | anyone | |
+| `GET /objects`, `/objects/:id` | anyone | The list takes `is_assessed` |
+| `GET /objects/:id/assessment`, `/exposures`, `/light/:year` | anyone | The last gives `used`, `allowance` and `left` |
+| `GET /displays`, `/displays/:id` | anyone | Says whether each `is_cleared` by today's records. The list takes `object_id`, `case_id` and `since`, which is today unless it's given |
+
+Humidity is in whole percent, and brightness in whole lux. Hours and lux-hours have up to two
+decimal places. A case can hold any range inside its `humidity` whose ends are at least
+`narrowest_humidity_span` apart. A check's reply has:
+
+- `suitable_cases`: each with the widest `humidity` range and the range of `lux` that suit every
+  object. The top of that range may use all that's left of an allowance.
+- `held_back`: objects that are unassessed, booked elsewhere or out of light.
+- `separations`: each object that can't be with some others, which ones, and why.
+- `unsuitable_cases`: each case that's ruled out, why, and by which objects.
+- `suggested_split`: if no case is suitable, smaller `groups` with a case each, and the objects
+  that are `left_out`. It takes the first fit, so a better division may exist.
+- `open_hours`: the hours that were counted in each year.
+
+## What's proved, and what's tested
+
+src/safety.stet says what "safe" means. Every object is assessed, and isn't booked elsewhere. The
+humidity range lies within each one's. In each year, brightness times open hours plus its other
+light is within its allowance. Nothing that it must be kept from is in another object or in the
+case. The case is free, in service and able to keep the settings.
+
+These are **proved**, for whatever objects, cases and light were read from the database:
+
+- Each suitable case is safe at its humidity range and every brightness offered. Every case and
+  setting that's safe is offered.
+- A booking is only saved if it's safe. A display has no objections exactly when it's safe.
+- The separations name every pair of assessed objects whose ranges don't meet, or of which one must
+  avoid a material in the other, and no other pair.
+- The objects in each group of a suggested split don't harm one another, and suit its case and
+  settings.
+- The dates that a display is shortened to keep every day up to today, and add none.
+
+These are **only tested**:
+
+- Reading the records and bookings from the database, adding up an object's other light, and
+  writing the replies.
+- Which weekday's hours a date gets, and the light that's stored when a display is booked, closed
+  or cancelled.
+- The reasons that are given, and that a split uses each case and object once.
+- Who may do what, and bookings that race or are retried.
+
+The **database checks** as each change is made that no case or object is booked twice for a day, and
+that a new display's light is within an assessed allowance.
