@@ -34,6 +34,7 @@ pub data Placed { object_ids: List<Int>, offer: format.Flat<Offer> }
 
 pub fn advise(group: [Exhibit], cases: [Case], schedule: Schedule) -> Advice {
   claim result.suitable_cases == offers.suitable(group, cases, schedule)
+  claim result.separations == separations.among(safety.needs_of(group, schedule))
 
   all = safety.needs_of(group, schedule)
   unassessed = group.filter(exhibit => exhibit.assessment is none).map(exhibit => exhibit.id)
