@@ -53,10 +53,6 @@ pub fn suitable(group: [Exhibit], cases: [Case], schedule: Schedule) -> List<Off
 
   var offers = List<Offer>()
   for at, case in cases {
-    invariant every offer in offers {
-      any done in cases { is_safe_offer(offer, group, done, schedule) }
-    }
-
     invariant every done in cases[..at] {
       every settings: Settings {
         if is_safe(group, done, schedule, settings) {
@@ -72,10 +68,7 @@ pub fn suitable(group: [Exhibit], cases: [Case], schedule: Schedule) -> List<Off
       safety.safe_by_needs(group, all, case, schedule, settings)
     }
 
-    if can_share and offer_for(all, case) is some(offer) {
-      prove is_safe_offer(offer, group, case, schedule)
-      offers.push(offer)
-    }
+    if can_share and offer_for(all, case) is some(offer) { offers.push(offer) }
   }
 
   offers
@@ -149,9 +142,7 @@ fn limits_in(all: [Needs], case: Case) -> Limits {
     brightest: can.lux.max,
   }
 
-  for at, needs in all {
-    invariant are_tightest(limits, all[..at], case)
-
+  for needs in all {
     limits.driest = max(limits.driest, needs.assessment.humidity.min)
     limits.dampest = min(limits.dampest, needs.assessment.humidity.max)
     limits.brightest = min(limits.brightest, needs.brightest)

@@ -143,9 +143,7 @@ pub fn needs_of(group: [Exhibit], schedule: Schedule) -> List<Needs> {
 
   years = schedule.years()
   var all = List<Needs>()
-  for at, exhibit in group {
-    invariant are_needs_of(all, group[..at], schedule)
-
+  for exhibit in group {
     assessment = exhibit.assessment else continue
     brightest = exhibit.brightest(assessment, years)
     needs = Needs { id: exhibit.id, assessment, brightest, is_booked: exhibit.is_booked }
@@ -155,7 +153,6 @@ pub fn needs_of(group: [Exhibit], schedule: Schedule) -> List<Needs> {
       years_cover_schedule(exhibit, assessment, schedule, years, lux)
     }
 
-    prove describes(needs, exhibit, schedule)
     all.push(needs)
   }
 

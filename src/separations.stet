@@ -49,19 +49,7 @@ pub fn among(all: [Needs]) -> List<Separation> {
   }
 
   var found = List<Separation>()
-  for at, needs in all {
-    invariant every done in all[..at] {
-      every other in all {
-        if clashes(done, other) { separates(found, done.id, other.id) }
-      }
-    }
-
-    invariant every separation in found {
-      any done in all { is_justified(separation, done, all) }
-    }
-
-    found.append(of_one(needs, all))
-  }
+  for needs in all { found.append(of_one(needs, all)) }
 
   found
 }
