@@ -21,7 +21,23 @@ pub data Week {
 pub Week is Json
 pub Week is Row
 
+// This counts from a day that's known to be a Monday, so it shares nothing with `hours_on`.
+spec fn hours_given(week: Week, day: Date) -> DailyHours {
+  a_monday = Date { year: 2024, month: 1, day: 1 }
+  match (day.day_number() - a_monday.day_number()).floor_mod(7) {
+    0 => week.monday
+    1 => week.tuesday
+    2 => week.wednesday
+    3 => week.thursday
+    4 => week.friday
+    5 => week.saturday
+    else => week.sunday
+  }
+}
+
 pub fn Week.hours_on(self, day: Date) -> DailyHours {
+  claim result == hours_given(self, day)
+
   [@monday, @tuesday, @wednesday, @thursday, @friday, @saturday, @sunday][day.weekday() - 1]
 }
 
@@ -36,7 +52,7 @@ pub Schedule is Row
 pub spec fn hours_open(schedule: Schedule, year: Int) -> Hours {
   opaque
   schedule.first_day.through(schedule.last_day)
-    .sum(day => if day.year == year { schedule.open_hours.hours_on(day) } else { 0 })
+    .sum(day => if day.year == year { hours_given(schedule.open_hours, day) } else { 0 })
 }
 
 pub type TotalHours = Hours where 0 <= it <= 1_000_000
