@@ -3,10 +3,10 @@ import format
 import json { Json }
 import ./clearance { Objection }
 import ./offers { Offer }
-import ./safety { Case, Exhibit, Needs, ids_where }
+import ./safety { Case, Exhibit, Needs, Settings, ids_where }
 import ./schedule { OpenYear, Schedule }
 import ./separations { Separation }
-import ./split
+import ./split { Part }
 
 pub data Advice {
   suitable_cases: List<Offer>,
@@ -32,9 +32,39 @@ pub data Unsuitable { case_id: Int, case_name: Text, objections: List<Objection>
 pub data Split { groups: List<Placed>, left_out: List<Int> }
 pub data Placed { object_ids: List<Int>, offer: format.Flat<Offer> }
 
+spec fn has_unique_ids(group: [Exhibit]) -> Bool {
+  every exhibit in group {
+    every other in group {
+      if exhibit.id == other.id { identical(exhibit, other) }
+    }
+  }
+}
+
+spec fn named_by(placed: Placed, group: [Exhibit]) -> [Exhibit] {
+  group.filter(exhibit => placed.object_ids.has(exhibit.id))
+}
+
+// Says that the objects that are named are safe together, in the case and at every setting given.
+spec fn is_safely_placed(
+  placed: Placed,
+  group: [Exhibit],
+  cases: [Case],
+  schedule: Schedule,
+) -> Bool {
+  any case in cases {
+    offers.is_safe_offer(placed.offer.value, named_by(placed, group), case, schedule)
+  }
+}
+
 pub fn advise(group: [Exhibit], cases: [Case], schedule: Schedule) -> Advice {
   claim result.suitable_cases == offers.suitable(group, cases, schedule)
   claim result.separations == separations.among(safety.needs_of(group, schedule))
+  claim (result.suggested_split is none) == not result.suitable_cases.is_empty()
+
+  // A split names objects by their ids, which are the keys of their table.
+  claim if has_unique_ids(group) and result.suggested_split is some(suggested) {
+    every placed in suggested.groups { is_safely_placed(placed, group, cases, schedule) }
+  }
 
   all = safety.needs_of(group, schedule)
   unassessed = group.filter(exhibit => exhibit.assessment is none).map(exhibit => exhibit.id)
@@ -51,7 +81,7 @@ pub fn advise(group: [Exhibit], cases: [Case], schedule: Schedule) -> Advice {
 
   suitable_cases = offers.suitable(group, cases, schedule)
   suggested_split: Split? = if suitable_cases.is_empty() {
-    suggest_split(group, all, cases)
+    suggest_split(group, all, cases, schedule)
   } else {
     none
   }
@@ -66,14 +96,62 @@ pub fn advise(group: [Exhibit], cases: [Case], schedule: Schedule) -> Advice {
   }
 }
 
-fn suggest_split(group: [Exhibit], all: [Needs], cases: [Case]) -> Split {
-  groups = split.divide(all, cases).map(part => Placed {
-    object_ids: part.members.map(needs => needs.id).sorted(),
-    offer: format.Flat(part.offer),
-  })
+fn suggest_split(group: [Exhibit], all: [Needs], cases: [Case], schedule: Schedule) -> Split {
+  proved require safety.are_needs_of(all, group, schedule)
+  claim if has_unique_ids(group) {
+    every placed in result.groups { is_safely_placed(placed, group, cases, schedule) }
+  }
+
+  var groups = List<Placed>()
+  for part in split.divide(all, cases) {
+    placed = Placed.of_part(part)
+    proof if has_unique_ids(group) { part_is_safe(placed, part, group, all, cases, schedule) }
+    groups.push(placed)
+  }
 
   left_out = group
     .map(exhibit => exhibit.id)
     .filter(id => not groups.any(placed => placed.object_ids.has(id)))
   Split { groups, left_out }
+}
+
+fn Placed.of_part(part: Part) -> Placed {
+  claim reports(result, part)
+
+  Placed {
+    object_ids: part.members.map(needs => needs.id).sorted(),
+    offer: format.Flat(part.offer),
+  }
+}
+
+spec fn reports(placed: Placed, part: Part) -> Bool {
+  placed.offer.value == part.offer and every id: Int {
+    placed.object_ids.has(id) == any needs in part.members { needs.id == id }
+  }
+}
+
+proof fn part_is_safe(
+  placed: Placed,
+  part: Part,
+  group: [Exhibit],
+  all: [Needs],
+  cases: [Case],
+  schedule: Schedule,
+) {
+  require has_unique_ids(group), safety.are_needs_of(all, group, schedule)
+  require split.is_drawn_from(part, all, cases), reports(placed, part)
+  claim is_safely_placed(placed, group, cases, schedule)
+
+  named = named_by(placed, group)
+  prove safety.are_needs_of(part.members, named, schedule)
+  prove every exhibit in named { exhibit.assessment is not none }
+  prove every settings: Settings {
+    safety.is_safe(named, part.case, schedule, settings)
+      == (safety.can_provide(part.case, settings)
+        and safety.are_met(part.members, part.case, settings))
+  } by {
+    safety.safe_by_needs(named, part.members, part.case, schedule, settings)
+  }
+
+  prove offers.is_safe_offer(part.offer, named, part.case, schedule)
 }

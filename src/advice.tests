@@ -47,3 +47,14 @@ test "a group with no case is always told why" (group: samples.Group, cases: sam
     expect advice.suitable_cases.is_empty()
   }
 }
+
+test "a suggested split names each object once, and no case twice" (
+  group: samples.Group,
+  cases: samples.Cases,
+) {
+  suggested = advise(group.exhibits(), cases.list(), hundred_hours()).suggested_split else return
+  named = suggested.groups.flat_map(placed => placed.object_ids) + suggested.left_out
+  expect named.sorted() == group.exhibits().map(exhibit => exhibit.id)
+  expect Set.of(suggested.groups.map(placed => placed.offer.value.case_id)).size
+    == suggested.groups.size
+}
