@@ -11,8 +11,8 @@ import server/row
 import server/verbs { Verbs }
 import ./access { Curator }
 import ./calendar
+import ./charges { Charge }
 import ./clearance { Objection }
-import ./conditions { Humidity, Lux, LuxHours }
 import ./records { ObjectIds }
 import ./safety { Case, Exhibit, Settings }
 import ./schedule { Schedule }
@@ -56,14 +56,6 @@ fn book(curator: Curator, edit tx: Tx, new: NewDisplay) -> http.Response {
 
 data Member is Row { display_id: Int, object_id: Int, first_day: Date, last_day: Date }
 
-data Charge is Row {
-  display_id: Int,
-  object_id: Int,
-  year: Int,
-  lux_hours: LuxHours,
-  recorded_by: Int,
-}
-
 fn save(
   edit tx: Tx,
   curator: Curator,
@@ -74,6 +66,14 @@ fn save(
   settings: Settings,
 ) -> Int {
   proved require safety.is_safe(group, case, schedule, settings)
+
+  // The display is charged once, for the light that it was cleared for.
+  claim enter_charges.calls.size <= 1
+  claim if succeeds {
+    any enter_charges(_, _, entered) returned _ {
+      charges.are_due(entered, result, group, schedule, settings.lux)
+    }
+  }
 
   Schedule { first_day, last_day, open_hours: week } = schedule
   display_id = row.required(tx.execute_one<Int>("""
@@ -92,14 +92,11 @@ fn save(
   members = group.map(exhibit => Member { display_id, object_id: exhibit.id, first_day, last_day })
   _ = tx.insert_all(access.display_objects_for(curator), members)
 
-  charges = schedule.years().flat_map(open => group.map(exhibit => Charge {
-    display_id,
-    object_id: exhibit.id,
-    year: open.year,
-    lux_hours: open.light_at(settings.lux),
-    recorded_by: curator.account_id,
-  }))
-
-  _ = tx.insert_all(access.display_light_for(curator), charges)
+  due = charges.of_display(display_id, group, schedule, settings.lux, curator.account_id)
+  enter_charges(edit tx, curator, due)
   display_id
+}
+
+fn enter_charges(edit tx: Tx, curator: Curator, due: [Charge]) {
+  _ = tx.insert_all(access.display_light_for(curator), due)
 }

@@ -85,9 +85,8 @@ pub fn divide(all: [Needs], cases: [Case]) -> List<Part> {
 }
 
 fn join_first(edit parts: List<Part>, needs: Needs) -> Bool {
-  claim parts.size == (old parts).size and every at, part in parts {
-    gains_at_most(part, (old parts)[at], needs)
-  }
+  claim parts.size == (old parts).size
+    and every at, part in parts { gains_at_most(part, (old parts)[at], needs) }
 
   for edit part in parts {
     if part.try_add(needs) { return true }
