@@ -30,6 +30,11 @@ pub data Display is Json, Row {
   booked_by: Int,
 }
 
+// Fails with 404 if there's no such display.
+pub fn find(edit tx: Tx, id: Int) -> Display {
+  error.found(tx.find<Display>(access.displays(), id))
+}
+
 data Reviewed is Json {
   display: format.Flat<Display>,
   object_ids: List<Int>,
@@ -57,7 +62,7 @@ fn review(edit tx: Tx, display: Display) -> Reviewed {
 }
 
 fn show_display(_: SignedIn<Text>, edit tx: Tx, id: Int) -> Reviewed {
-  display = error.found(tx.find<Display>(access.displays(), id))
+  display = find(edit tx, id)
   review(edit tx, display)
 }
 

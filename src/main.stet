@@ -22,7 +22,33 @@ import ./cases
 import ./assessments
 import ./materials
 import ./objects
+import ./charges
 
+// ## Rules for every route
+// A display is only removed before its first day.
+claim before endings.remove(_, _, id) inside db.change {
+  last displays.find(_, id) returned display
+    and last calendar.today returned today
+    and today < display.schedule.value.first_day
+}
+
+// A display that's shortened keeps every day up to today, and is charged for the days that it
+// keeps.
+claim before endings.shorten(_, _, id, last_day, light) inside db.change {
+  last displays.find(_, id) returned display
+    and last calendar.today returned today
+    and last_day >= today
+    and display.schedule.value.cut_short(last_day, today) is some(shorter)
+    and charges.is_light_of(light, shorter, display.settings.value.lux, last_day.year)
+}
+
+// There's no other way to write to a display, its objects or its light.
+claim never uses access.displays_for except [bookings.save, endings.remove, endings.shorten]
+claim never uses access.display_objects_for except [bookings.save]
+claim never uses access.display_light_for except [bookings.enter_charges, endings.shorten]
+claim never uses bookings.enter_charges except [bookings.save]
+
+// ## The server
 fn add_routes(edit router: http.Router<Text>) {
   accounts.add_routes(edit router)
   materials.add_routes(edit router)

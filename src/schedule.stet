@@ -111,6 +111,44 @@ pub fn Schedule.cut_short(self, last_day: Date, today: Date) -> Schedule? {
     }
   }
 
+  // Earlier years keep their hours. No year gains any, or has fewer than it has already shown.
+  claim if result is some(shorter) {
+    every year: Year { keeps_hours(shorter, self, year, today) }
+  }
+
   if last_day < @first_day or last_day > @last_day or last_day < today { return none }
-  Schedule { ..self, last_day }
+
+  shorter = Schedule { ..self, last_day }
+  prove every year: Year { keeps_hours(shorter, self, year, today) } by {
+    only_later_hours_go(shorter, self, year, today)
+  }
+
+  shorter
+}
+
+spec fn hours_shown(schedule: Schedule, year: Int, today: Date) -> Hours {
+  schedule.first_day.through(schedule.last_day).sum(day => if day.year == year and day <= today {
+    hours_given(schedule.open_hours, day)
+  } else {
+    0
+  })
+}
+
+spec fn keeps_hours(shorter: Schedule, whole: Schedule, year: Int, today: Date) -> Bool {
+  hours_shown(whole, year, today) <= hours_open(shorter, year) <= hours_open(whole, year)
+    and if year < shorter.last_day.year { hours_open(shorter, year) == hours_open(whole, year) }
+}
+
+proof fn only_later_hours_go(shorter: Schedule, whole: Schedule, year: Int, today: Date) {
+  require shorter.first_day == whole.first_day, shorter.open_hours == whole.open_hours
+  require today <= shorter.last_day <= whole.last_day
+  claim keeps_hours(shorter, whole, year, today)
+
+  days = whole.first_day.through(whole.last_day)
+  kept = shorter.first_day.through(shorter.last_day)
+  prove kept.size <= days.size
+  dropped = days[kept.size..]
+  prove every at, day in kept { day == days[at] }
+  prove days == kept + dropped
+  prove every day in dropped { day > shorter.last_day }
 }
