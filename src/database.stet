@@ -133,5 +133,46 @@ pub Migrations is db.Schema {
           <= (select yearly_lux_hours from assessment where object_id = new.object_id)
         """,
     ),
+
+    // With exposure_by_display, these three give a display one exact charge for each object and
+    // year.
+    db.step(
+      "charge_is_for_member",
+      """
+        alter table exposure add constraint charge_is_for_member
+          foreign key (display_id, object_id) references display_object on delete cascade
+        """,
+    ),
+
+    // This takes each of the display's first seven days in the year, and counts how often it
+    // recurs. The sum is null for a year that the display isn't in, which breaks the rule.
+    db_rules.always(
+      "charge_is_exact",
+      "exposure",
+      """
+        display_id is null or lux_hours = (
+          select display.lux * (
+            select sum(
+              (array[display.monday, display.tuesday, display.wednesday, display.thursday,
+                display.friday, display.saturday, display.sunday]
+              )[extract(isodow from span.opens + later.days)::int]
+              * ((span.closes - span.opens - later.days) / 7 + 1))
+            from (
+              select greatest(display.first_day, make_date(exposure.year, 1, 1)) as opens,
+                least(display.last_day, make_date(exposure.year, 12, 31)) as closes) as span,
+              generate_series(0, 6) as later (days)
+            where span.opens + later.days <= span.closes)
+          from display where display.id = exposure.display_id)
+        """,
+    ),
+    db_rules.always(
+      "display_is_charged",
+      "display",
+      """
+        (select count(*) from exposure where display_id = display.id)
+          = (select count(*) from display_object where display_id = display.id)
+            * (extract(year from last_day) - extract(year from first_day) + 1)
+        """,
+    ),
   ]
 }

@@ -622,13 +622,16 @@ test "a display opens by the museum's date, and not by UTC's" {
 }
 
 // ## The database's own rules
-// Returns the name of the constraint that refuses the statement, or any other failure's message.
-fn refused_by(statement: Sql) -> Text? {
+// Sends the statements in one transaction. Returns the name of the constraint or the rule that
+// refuses it, or any other failure's message.
+fn refused_by(statements: [Sql]) -> Text? {
   with db.Pool = db.new_pool(), Db = test_db.of_scene() {
-    db.transaction(tx => tx.execute(db.unchecked(statement))) catch e {
+    db.transaction(tx => {
+      for statement in statements { tx.execute(db.unchecked(statement)) }
+    }) catch e {
       return match e.cause {
-        :duplicate(name) | :constraint(name) => name
-        else => "{e}"
+        :duplicate(name) | :foreign_key(name) | :constraint(name) => name
+        else => "{e}".trim_prefix("it broke the rule ")
       }
     }
   }
@@ -645,14 +648,62 @@ test "the database refuses an overlap or an overspent allowance from any code" {
     expect staff.book(east, [print]).int_at("id") == 1
       and staff.book(west, [bowl]).int_at("id") == 2
 
-    expect refused_by("update display set case_id = 1 where id = 2") == "case_booked_once"
-    expect refused_by("update display_object set object_id = 1") == "object_booked_once"
+    expect refused_by(["update display set case_id = 1 where id = 2"]) == "case_booked_once"
+    expect refused_by(["update display_object set object_id = 1"]) == "object_booked_once"
 
-    // The columns are id, object_id, year, lux_hours, note, recorded_by and display_id.
-    rule = "it broke the rule display_within_allowance"
-    expect refused_by("insert into exposure values (90, 1, 2027, 1.01, '', 1, 2)") == rule
-    expect refused_by("insert into exposure values (90, 3, 2027, 0, '', 1, 2)") == rule
-    expect refused_by("insert into exposure values (90, 1, 2027, 1, '', 1, 2)") is none
+    // Each is a display at 1 lux, for one Monday. An exposure's columns are id, object_id, year,
+    // lux_hours, note, recorded_by and display_id.
+    expect refused_by([
+      "insert into display values (9, '', 1, '2027-05-03', '2027-05-03', 1.01, 0, 0, 0, 0, 0, 0, 45, 55, 1, 1)",
+      "insert into display_object values (9, 1, '2027-05-03', '2027-05-03')",
+      "insert into exposure values (90, 1, 2027, 1.01, '', 1, 9)",
+    ]) == "display_within_allowance"
+
+    expect refused_by([
+      "insert into display values (9, '', 1, '2027-05-03', '2027-05-03', 1, 0, 0, 0, 0, 0, 0, 45, 55, 1, 1)",
+      "insert into display_object values (9, 1, '2027-05-03', '2027-05-03')",
+      "insert into exposure values (90, 1, 2027, 1, '', 1, 9)",
+    ]) is none
+
+    // An object with no assessment can't be shown even in the dark.
+    expect refused_by([
+      "insert into display values (10, '', 2, '2027-05-03', '2027-05-03', 0, 0, 0, 0, 0, 0, 0, 45, 55, 1, 1)",
+      "insert into display_object values (10, 3, '2027-05-03', '2027-05-03')",
+      "insert into exposure values (91, 3, 2027, 0, '', 1, 10)",
+    ]) == "display_within_allowance"
+  })
+}
+
+test "the database refuses a charge that's wrong or missing, from any code" {
+  with_server(() => {
+    staff = open_museum()
+    (east, vase, bowl) = (staff.add_case(case("East")), staff.add_object(), staff.add_object())
+    expect staff.add_object() == 3
+    expect staff.book(east, [vase, bowl], ("2027-12-22", "2028-01-10")).int_at("id") == 1
+
+    wrong: List<(Sql, Str)> = [
+      ("update exposure set lux_hours = lux_hours - 0.01 where id = 1", "charge_is_exact"),
+      ("update display set last_day = '2028-01-09'", "charge_is_exact"),
+      ("delete from exposure where object_id = 2 and year = 2028", "display_is_charged"),
+      (
+        "insert into display_object values (1, 3, '2027-12-22', '2028-01-10')",
+        "display_is_charged",
+      ),
+      ("insert into exposure values (90, 3, 2027, 5000, '', 1, 1)", "charge_is_for_member"),
+    ]
+
+    for (statement, rule) in wrong { expect refused_by([statement]) == rule }
+
+    replacements: List<Sql> = [
+      "insert into exposure values (90, 1, 2027, 4999.99, '', 1, 1)",
+      "insert into exposure values (90, 1, 2027, 5000.01, '', 1, 1)",
+      "insert into exposure values (90, 1, 2029, 0, '', 1, 1)",
+    ]
+
+    for replacement in replacements {
+      expect refused_by(["delete from exposure where object_id = 1 and year = 2027", replacement])
+        == "charge_is_exact"
+    }
   })
 }
 
