@@ -174,5 +174,45 @@ pub Migrations is db.Schema {
             * (extract(year from last_day) - extract(year from first_day) + 1)
         """,
     ),
+
+    // These back up the claims in main.stet. The database doesn't know the museum's zone, so it
+    // only protects the days that have begun everywhere, as they have twelve hours behind UTC.
+    db_rules.on_delete(
+      "opened_display_stays",
+      "display",
+      "old.first_day > (now() at time zone 'UTC' - interval '12 hours')::date",
+    ),
+    db_rules.on_update(
+      "display_only_shortens",
+      "display",
+      """
+        (new.first_day, new.lux) = (old.first_day, old.lux)
+        and (new.monday, new.tuesday, new.wednesday, new.thursday, new.friday, new.saturday, new.sunday)
+          = (old.monday, old.tuesday, old.wednesday, old.thursday, old.friday, old.saturday, old.sunday)
+        and new.last_day <= old.last_day
+        and new.last_day >= least(old.last_day, (now() at time zone 'UTC' - interval '12 hours')::date)
+        """,
+    ),
+    db_rules.on_delete(
+      "member_stays",
+      "display_object",
+      "not exists (select 1 from display where id = old.display_id)",
+    ),
+    db_rules.on_update(
+      "member_is_fixed",
+      "display_object",
+      "(new.display_id, new.object_id) = (old.display_id, old.object_id)",
+    ),
+
+    // So only an insert can add to a display's light, and display_within_allowance sees it all.
+    db_rules.on_update(
+      "charge_only_falls",
+      "exposure",
+      """
+        (new.display_id is null and old.display_id is null)
+        or ((new.display_id, new.object_id, new.year) = (old.display_id, old.object_id, old.year)
+          and new.lux_hours <= old.lux_hours)
+        """,
+    ),
   ]
 }

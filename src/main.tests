@@ -707,6 +707,86 @@ test "the database refuses a charge that's wrong or missing, from any code" {
   })
 }
 
+test "the database refuses to forget a day that was shown, or to add light by an update" {
+  with_server(() => {
+    staff = open_museum()
+    (east, vase) = (staff.add_case(case("East")), staff.add_object())
+    expect staff.add_object() == 2 and staff.book(east, [vase]).int_at("id") == 1
+    skip_days(35)  // It's early on the fifth of April, so the fourth has begun everywhere.
+
+    // Each of these leaves the charges exact, so only its own rule can refuse it.
+    uncharge: Sql = "delete from exposure"
+    attempts: List<(List<Sql>, Str)> = [
+      (["delete from display"], "opened_display_stays"),
+      (["delete from display_object"], "member_stays"),
+      (
+        [
+          uncharge,
+          "update display_object set object_id = 2",
+          "insert into exposure values (90, 2, 2027, 5000, '', 1, 1)",
+        ],
+        "member_is_fixed",
+      ),
+      (
+        [
+          uncharge,
+          "insert into exposure values (90, 1, 2027, 5000, '', 1, null)",
+          "update exposure set display_id = 1",
+        ],
+        "charge_only_falls",
+      ),
+      (
+        [
+          uncharge,
+          "insert into exposure values (90, 1, 2027, 0, '', 1, 1)",
+          "update exposure set lux_hours = 5000",
+        ],
+        "charge_only_falls",
+      ),
+    ]
+
+    for (statements, rule) in attempts { expect refused_by(statements) == rule }
+
+    rewrites: List<List<Sql>> = [
+      ["update display set last_day = '2027-04-03'", "update exposure set lux_hours = 1500"],
+      ["update display set first_day = '2027-04-02'", "update exposure set lux_hours = 4500"],
+      ["update display set lux = 49", "update exposure set lux_hours = 4900"],
+      ["update display set sunday = 0", "update exposure set lux_hours = 4500"],
+      [
+        "update display set last_day = '2027-04-11'",
+        uncharge,
+        "insert into exposure values (90, 1, 2027, 5500, '', 1, 1)",
+      ],
+    ]
+
+    for statements in rewrites { expect refused_by(statements) == "display_only_shortens" }
+
+    expect staff.light_used(vase) == "5000.00"
+    expect refused_by([
+      "update display set last_day = '2027-04-04'",
+      "update exposure set lux_hours = 2000",
+    ]) is none
+  })
+}
+
+test "a database that already has displays takes the rules about their light" {
+  inserts: List<Sql> = [
+    "insert into object values (1, 'A.1', 'Vase')",
+    "insert into assessment values (1, 40, 60, 9000, array[]::text[], array[]::text[], 1)",
+    "insert into display_case values (1, 'East', 30, 70, 4, 30, 300, array[]::text[], true)",
+    "insert into display values (1, '', 1, '2026-12-31', '2027-01-02', 1, 2, 3, 4, 5, 6, 7, 45, 55, 50, 1)",
+    "insert into display_object values (1, 1, '2026-12-31', '2027-01-02')",
+    "insert into exposure values (1, 1, 2026, 200, '', 1, 1), (2, 1, 2027, 550, '', 1, 1)",
+    "insert into exposure values (3, 1, 0, 7, 'Postgres has no year 0', 1, null)",
+  ]
+
+  test_db.run(main, database.Migrations.steps[..10], inserts: inserts, () => {
+    staff = open_museum()
+    expect staff.light_used(1) == "550.00"
+    expect refused_by(["delete from exposure where id = 1"]) == "display_is_charged"
+  })
+}
+
 // ## Every route
 fn set_up_staff(name: Str) -> Customer {
   staff = Staff {
