@@ -551,11 +551,13 @@ test "displays are listed by object, by case and by date" {
 
 // ## Cancelling and closing
 // Time passes quickest while the server is off.
-fn skip_days(days: Int) {
+fn skip(time: Duration) {
   kill()
-  wait(day * days)
+  wait(time)
   start([])
 }
+
+fn skip_days(days: Int) { skip(day * days) }
 
 fn close(client: TestClient, id: Int, last_day: Str) -> Reply {
   client.post("/displays/{id}/close", json.object().text("last_day", last_day).finish())
@@ -618,6 +620,39 @@ test "a display opens by the museum's date, and not by UTC's" {
     (east, vase) = (staff.add_case(case("East")), staff.add_object())
     id = staff.book(east, [vase], ("2027-03-01", "2027-03-10")).int_at("id")
     expect staff.curator.delete("/displays/{id}").status() == 204
+  })
+}
+
+test "booking, cancelling, closing and listing all turn over at the museum's midnight" {
+  (zone, until_midnight, eve, morrow) = each(
+    ("Pacific/Pago_Pago", 2h, "2027-02-28", "2027-03-01"),          // 11 hours behind UTC
+    ("Pacific/Kiritimati", 1h, "2027-03-01", "2027-03-02"),         // 14 hours ahead
+    ("Europe/Berlin", day * 30 + 13h, "2027-03-31", "2027-04-01"),  // on summer time by then
+  )
+
+  test_db.run(main, database.Migrations.steps, settings: ["TIME_ZONE={zone}"], () => {
+    staff = open_museum()
+    (east, west) = (staff.add_case(case("East")), staff.add_case(case("West")))
+    (vase, bowl, later) = (staff.add_object(), staff.add_object(), "2027-04-10")
+
+    skip(until_midnight - 5m)
+    (ended, running) = (
+      staff.book(east, [vase], (eve, later)).int_at("id"),
+      staff.book(west, [bowl], (eve, later)).int_at("id"),
+    )
+    expect close(staff.curator, ended, eve).status() == 204
+    unopened = staff.book(east, [vase], (morrow, later)).int_at("id")
+    expect staff.curator.delete("/displays/{unopened}").status() == 204
+    expect staff.curator.get("/displays").int_at("items.size") == 2
+
+    skip(10m)
+    expect staff.curator.get("/displays").int_at("items.size") == 1
+    expect staff.book(east, [vase], (eve, later)).text_at("code") == "in_the_past"
+    opened = staff.book(east, [vase], (morrow, later)).int_at("id")
+    expect staff.curator.delete("/displays/{opened}").text_at("code") == "already_opened"
+    expect close(staff.curator, running, eve).text_at("code") == "bad_last_day"
+    expect close(staff.curator, running, morrow).status() == 204
+    expect staff.light_used(bowl) == "1000.00"
   })
 }
 
