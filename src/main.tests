@@ -843,29 +843,32 @@ fn set_up_staff(name: Str) -> Customer {
   _ = staff.book(east, [spare], may)
   _ = close(staff.curator, staff.book(east, [print]).int_at("id"), "2027-04-09")
 
+  // Nobody uses the trainee's token, so the tests can replace it.
+  manager = hire("{name} admin", :admin)
+  trainee = json.object().text("name", "{name} trainee").text("role", "curator").finish()
+  _ = manager.post("/accounts/{manager.post("/accounts", trainee).int_at("id")}/token", "")
+
+  Staff { curator, conservator } = staff
   Customer {
-    people: [staff.conservator, staff.curator],
+    people: [admin(), manager, conservator, curator],
+    refused: [(conservator, "/accounts/*"), (curator, "/accounts/*")],
     never_changes: [
-      ([staff.curator], "select * from assessment"),
-      ([staff.curator], "select * from display_case"),
-      ([staff.curator], "select * from material"),
-      ([staff.curator], "select * from exposure where display_id is null"),
-      ([staff.conservator], "select * from display"),
-      ([staff.conservator], "select * from exposure where display_id is not null"),
-      ([staff.conservator, staff.curator], "select id, name, role, token_hash::text from account"),
+      ([admin(), manager, curator], "select * from assessment"),
+      ([admin(), manager, curator], "select * from display_case"),
+      ([admin(), manager, curator], "select * from material"),
+      ([admin(), manager, curator], "select * from exposure where display_id is null"),
+      ([admin(), manager, conservator], "select * from display"),
+      ([admin(), manager, conservator], "select * from display_object"),
+      ([admin(), manager, conservator], "select * from exposure where display_id is not null"),
+      ([conservator, curator], "select id, name, role, token_hash::text from account"),
     ],
   }
 }
 
 // This finds each route by itself, including any that's added later.
-test "no route lets a curator or a conservator do the other's job" {
+test "no route lets an admin, a curator or a conservator do another's job" {
   set_time_limit(5m)
-  access_test.run(
-    with_server,
-    set_up_staff,
-    [:shared("/*"), :untested("/accounts/*")],
-    read_rows: test_db.rows,
-  )
+  access_test.run(with_server, set_up_staff, [:shared("/*")], read_rows: test_db.rows)
 }
 
 test "no sequence of requests gets a 500" (seed: sim.Seed) {
