@@ -5,12 +5,15 @@ import keys { FakeKeys }
 import sim
 import sql
 import tasks
+import time { Date }
 import server/access_test { Customer }
 import server/db { Db, Schema }
 import server/request_search
 import server/scenarios { Reply, TestClient, anonymous, as_user, day, kill, start, wait }
 import server/test_db
+import ./conditions { Lux, LuxHours }
 import ./samples
+import ./schedule { Week }
 
 with scenarios
 
@@ -613,6 +616,23 @@ test "a long display can be closed after it has lost its clearance" {
   })
 }
 
+test "when curators close a display at the same time, it's charged to the earlier day" {
+  with_server(() => {
+    staff = open_museum()
+    (east, vase) = (staff.add_case(case("East")), staff.add_object())
+    id = staff.book(east, [vase]).int_at("id")
+    (curators, last_days) = ([staff.curator, hire("bo", :curator)], ["2027-04-03", "2027-04-06"])
+    leader = each(0, 1)
+    statuses =
+      tasks.map_index(2, at => close(curators[at], id, last_days[(at + leader) % 2]).status())
+
+    // The later day is refused if it comes second.
+    expect statuses[leader] == 204 and statuses[1 - leader] is 204 | 409
+    expect staff.curator.get("/displays/{id}").text_at("last_day") == "2027-04-03"
+    expect staff.light_used(vase) == "1500.00"
+  })
+}
+
 test "a display opens by the museum's date, and not by UTC's" {
   // It's 09:00 UTC on the first of March, which is still February in Pago Pago.
   test_db.run(main, database.Migrations.steps, settings: ["TIME_ZONE=Pacific/Pago_Pago"], () => {
@@ -653,6 +673,96 @@ test "booking, cancelling, closing and listing all turn over at the museum's mid
     expect close(staff.curator, running, eve).text_at("code") == "bad_last_day"
     expect close(staff.curator, running, morrow).status() == 204
     expect staff.light_used(bowl) == "1000.00"
+  })
+}
+
+// ## Light, against a count of each day
+// Days are numbered from this Monday, which is shortly before a leap year.
+const day_zero = Date { year: 2027, month: 12, day: 20 }
+
+fn numbered(number: Int) -> Date { day_zero.plus_days(number) else panic("that isn't a date") }
+
+// Books a display, closes it on each of `closings` in turn, and cancels it.
+fn Staff.expect_exact_light(
+  self,
+  case_id: Int,
+  ids: List<Int>,
+  week: Week,
+  lux: Lux,
+  first: Int,
+  last: Int,
+  closings: [Int],
+) {
+  body = booking(case_id, ids, ("{numbered(first)}", "{numbered(last)}"), lux)
+    .replace(json.encode(samples.hundred_hours().open_hours), json.encode(week))
+  display = @curator.post("/displays", body).int_at("id")
+  @expect_charged(ids, week, lux, first, last)
+  for closing in closings {
+    expect close(@curator, display, "{numbered(closing)}").status() == 204
+    @expect_charged(ids, week, lux, first, closing)
+  }
+
+  expect @curator.delete("/displays/{display}").status() == 204
+  expect test_db.rows("select id from exposure").is_empty()
+}
+
+fn Staff.expect_charged(self, ids: [Int], week: Week, lux: Lux, first: Int, last: Int) {
+  hours = [
+    week.monday,
+    week.tuesday,
+    week.wednesday,
+    week.thursday,
+    week.friday,
+    week.saturday,
+    week.sunday,
+  ]
+  for year in 2027..=numbered(last).year + 1 {
+    var units = 0
+    for number in first..=last {
+      if numbered(number).year == year { units += hours[number % 7].units * lux }
+    }
+
+    for id in ids { expect @light_used(id, year) == "{LuxHours.units(units)}" }
+  }
+}
+
+type Days = Int where 0 <= it <= 400
+
+test "any display is accepted and charged exactly, before and after it's closed" (
+  week: Week,
+  lux: Lux,
+  first: Days,
+  kept: Days,
+  dropped: Days,
+) {
+  set_time_limit(5m)
+  with_server(() => {
+    staff = open_museum()
+    terrace = staff.add_case(case("Terrace", lux: (1, 100_000)))
+    stone = assessment(lux_hours: 1_000_000_000)
+    ids: List<Int> = [staff.add_object(stone), staff.add_object(stone)]
+    staff.expect_exact_light(terrace, ids, week, lux, first, first + kept + dropped, [first + kept])
+  })
+}
+
+test "a display is charged exactly, whichever weekdays it opens and closes on" {
+  set_time_limit(5m)
+  with_server(() => {
+    staff = open_museum()
+    (east, vase) = (staff.add_case(case("East")), staff.add_object())
+    week = Week {
+      monday: 0.01,
+      tuesday: 0.03,
+      wednesday: 0.09,
+      thursday: 0.27,
+      friday: 0.81,
+      saturday: 2.43,
+      sunday: 7.29,
+    }
+
+    first = each(0..7)
+    closings = List.filled_by(14, at => first + 13 - at)  // These go back over New Year.
+    staff.expect_exact_light(east, [vase], week, 37, first, first + 13, closings)
   })
 }
 
