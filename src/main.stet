@@ -23,8 +23,20 @@ import ./assessments
 import ./materials
 import ./objects
 import ./charges
+import ./records
 
 // ## Rules for every route
+// A booking is cleared on records that its own transaction read for its own dates, with no display
+// left out.
+claim before bookings.save(_, _, _, group, case, schedule, _) inside db.change {
+  (any records.group(_, _, dates, other_than) returned found {
+    identical(found, group) and dates == schedule and other_than is none
+  })
+    and any records.case(_, _, dates, other_than) returned found {
+      identical(found, case) and dates == schedule and other_than is none
+    }
+}
+
 // A display is only removed before its first day.
 claim before endings.remove(_, _, id) inside db.change {
   last displays.find(_, id) returned display
