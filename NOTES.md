@@ -11,6 +11,10 @@ SPEC.md leaves these open. Each says what the program does until the owner decid
 - **What if a conservator's records change after a display is booked?** The record is always
   accepted, since it's a fact about the object. The display stays booked, but is no longer shown as
   cleared, and says why. Nobody is notified.
+- **May light from a loan be removed?** Yes, by a conservator, since a mistaken entry can't be told
+  from a true one. The entry isn't kept. So rule 7 covers only the displays that are booked here.
+- **Is an admin trusted?** Yes. An admin's own token can't assess or book, but an admin can issue a
+  token for any account, and could then act as a conservator despite rule 3.
 - **Does size matter?** The spec doesn't mention it, so whether the objects fit in a case isn't
   checked.
 

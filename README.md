@@ -103,25 +103,45 @@ humidity range lies within each one's. In each year, brightness times open hours
 light is within its allowance. Nothing that it must be kept from is in another object or in the
 case. The case is free, in service and able to keep the settings.
 
-These are **proved**, for whatever objects, cases and light were read from the database:
+These are **proved**, for whatever objects, cases, displays and light were read from the database:
 
 - Each suitable case is safe at its humidity range and every brightness offered. Every case and
   setting that's safe is offered.
-- A booking is only saved if it's safe. A display has no objections exactly when it's safe.
+- A year's open hours are the sum of its days' hours, and each day has those of its weekday.
+- A booking is only saved if it's safe, by records that were read for its dates in the same
+  transaction. A display has no objections exactly when it's safe.
+- A booking sends the database a charge for each of its objects in each of its years, and for no
+  others. Each is the display's lux times that year's open hours.
 - The separations name every pair of assessed objects whose ranges don't meet, or of which one must
   avoid a material in the other, and no other pair.
-- The objects in each group of a suggested split don't harm one another, and suit its case and
-  settings.
-- The dates that a display is shortened to keep every day up to today, and add none.
+- A split is suggested exactly when no case is suitable. The objects that each of its groups names
+  are safe together in its case, at its humidity range and every brightness offered. That assumes
+  that no two objects have the same id.
+- No route removes a display from its first day on, or shortens one to end before today. One that's
+  shortened is charged exactly for what's left of its new last year. Its earlier years keep their
+  hours, and no year gains any or has fewer than it has already shown.
+
+The proofs stop at the SQL. They know which function sends a statement and what that function was
+given, but not what the statement does. The claims about every route, in src/main.stet, cover the
+ways that src/access.stet now gives a curator to write to displays and their light.
+
+The **database checks** these as each change is made, whatever code makes it:
+
+- No case or object is booked twice for a day.
+- A display has one charge for each of its objects and years, and no others. Each equals its lux
+  times its open hours, which the database works out for itself.
+- A new charge is within an assessed allowance, and no update raises a charge or moves it.
+- A display keeps its objects, first day, hours and lux, and can't be extended.
+- A display isn't deleted once it has opened, or shortened by a day that it has shown. The database
+  doesn't know the museum's zone, so it only protects a day from noon UTC on that day.
 
 These are **only tested**:
 
-- Reading the records and bookings from the database, adding up an object's other light, and
-  writing the replies.
-- Which weekday's hours a date gets, and the light that's stored when a display is booked, closed
-  or cancelled.
-- The reasons that are given, and that a split uses each case and object once.
-- Who may do what, and bookings that race or are retried.
-
-The **database checks** as each change is made that no case or object is booked twice for a day, and
-that a new display's light is within an assessed allowance.
+- Reading the records and bookings from the database, adding up an object's other light, the
+  statements that store a booking or end it, and writing the replies.
+- Which day is today at the museum, for booking, cancelling, closing and listing.
+- The reasons that are given, and that a split uses each case and object once, and leaves out no
+  object that a spare case would suit.
+- Who may do what, including that a conservator can't remove a display's light. A generated test
+  tries every route as an admin, a curator and a conservator.
+- Bookings that race or are retried, and closings that race.
