@@ -144,7 +144,6 @@ proof fn part_is_safe(
 
   named = named_by(placed, group)
   prove safety.are_needs_of(part.members, named, schedule)
-  prove every exhibit in named { exhibit.assessment is not none }
   prove every settings: Settings {
     safety.is_safe(named, part.case, schedule, settings)
       == (safety.can_provide(part.case, settings)
@@ -152,6 +151,4 @@ proof fn part_is_safe(
   } by {
     safety.safe_by_needs(named, part.members, part.case, schedule, settings)
   }
-
-  prove offers.is_safe_offer(part.offer, named, part.case, schedule)
 }

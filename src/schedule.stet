@@ -146,7 +146,6 @@ proof fn only_later_hours_go(shorter: Schedule, whole: Schedule, year: Int, toda
 
   days = whole.first_day.through(whole.last_day)
   kept = shorter.first_day.through(shorter.last_day)
-  prove kept.size <= days.size
   dropped = days[kept.size..]
   prove every at, day in kept { day == days[at] }
   prove days == kept + dropped

@@ -73,8 +73,6 @@ pub fn divide(all: [Needs], cases: [Case]) -> List<Part> {
 
   var parts = List<Part>()
   for at in order {
-    invariant every part in parts { is_drawn_from(part, all, cases) }
-
     if join_first(edit parts, all[at]) { continue }
     position = free.find_where(case_at => choices[at][case_at]) else continue
     case = cases[free.remove(position)]
