@@ -225,6 +225,21 @@ test "a case that's impossible, misspelled or already there is refused" {
   })
 }
 
+// ## Names
+test "a name that's pasted with a no-break space doesn't make a second object, material or case" {
+  with_server(() => {
+    con = hire("con", :conservator)
+    statuses = ["old oak", "old\u{a0}oak"].map(
+      name => (
+        register(con, name).status(),
+        add_material(con, name).status(),
+        con.post("/cases", case(name)).status(),
+      )
+    )
+    expect statuses == [(201, 204, 201), (400, 400, 400)]
+  })
+}
+
 // ## Checks
 // These are 100 hours each.
 const april = ("2027-04-01", "2027-04-10")
