@@ -226,17 +226,46 @@ test "a case that's impossible, misspelled or already there is refused" {
 }
 
 // ## Names
+// Returns the statuses of adding an object, a material and a case with that name.
+fn add_each(conservator: TestClient, name: Str) -> (Int, Int, Int) {
+  (
+    register(conservator, name).status(),
+    add_material(conservator, name).status(),
+    conservator.post("/cases", case(name)).status(),
+  )
+}
+
 test "a name that's pasted with a no-break space doesn't make a second object, material or case" {
   with_server(() => {
     con = hire("con", :conservator)
-    statuses = ["old oak", "old\u{a0}oak"].map(
-      name => (
-        register(con, name).status(),
-        add_material(con, name).status(),
-        con.post("/cases", case(name)).status(),
-      )
-    )
-    expect statuses == [(201, 204, 201), (400, 400, 400)]
+    expect add_each(con, "old oak") == (201, 204, 201)
+    expect add_each(con, "old\u{a0}oak") == (400, 400, 400)
+  })
+}
+
+test "nothing that's blank or unseen tells two names apart, wherever it's put" {
+  spaces = " \t\n\u{85}\u{a0}\u{2009}\u{2028}\u{202f}\u{3000}"
+  controls = "\u{1}\u{7f}\u{9f}\u{200e}\u{202c}\u{fff9}"
+  without_width = "\u{ad}\u{34f}\u{200b}\u{200d}\u{2060}\u{3164}\u{fe0f}\u{feff}\u{e0020}"
+  (head, tail) = each(("", "old oak"), ("ol", "d oak"), ("old ", "oak"), ("old oak", ""))
+  with_server(() => {
+    con = hire("con", :conservator)
+    for char in (spaces + controls + without_width).chars {
+      name = "{head}{char}{tail}"
+      expect add_each(con, name)
+        == if name == "ol d oak" { (201, 204, 201) } else { (400, 400, 400) }
+    }
+  })
+}
+
+test "a name may be in any script, and an accented letter has one spelling" {
+  with_server(() => {
+    con = hire("con", :conservator)
+    for name in ["ébène", "дуб", "漆", "ऊन", "so₂ (1921.4/a–c)"] {
+      expect add_each(con, name) == (201, 204, 201)
+    }
+
+    expect add_each(con, "e\u{301}be\u{300}ne") == (400, 400, 400)
   })
 }
 
