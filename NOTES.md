@@ -47,6 +47,9 @@ SPEC.md leaves these open. Each says what the program does until the owner decid
   cancels it or closes it.
 - Accession numbers are unique, whatever their case. Materials are named in lower case, and have to
   be on the museum's list.
+- An accession number, or the name of a material or a case, is refused if it has an unseen
+  character (even a joiner), an accent that's detached from its letter (it has to be in NFC), or any
+  space but single ordinary ones between its words.
 - Objects, cases and materials aren't deleted. A case is retired by taking it out of service.
 - A group has at most 200 objects, a list of materials 50, and the museum 2,000 cases. A display's
   last year is at most 25 after its first. An allowance or an exposure is at most a billion

@@ -11,6 +11,7 @@ import server/verbs { Verbs }
 import ./access { Conservator }
 import ./conditions { Capability, Humidity, Lighting, Materials, Percent }
 import ./materials
+import ./names { PlainName }
 
 pub fn add_routes(edit router: http.Router<Text>) {
   router.change("POST /cases", add_case)
@@ -22,7 +23,7 @@ pub fn add_routes(edit router: http.Router<Text>) {
 // A group is compared with every case, and the reply lists them all.
 const max_cases = 2_000
 
-type Name = Text where 1 <= it.char_count() <= 100
+type Name = PlainName where 1 <= it.char_count() <= 100
 
 data Description is Json, Row { name: Name, capability: format.Flat<Capability> }
 data Listed is Json, Row { id: Int, name: Text, capability: format.Flat<Capability> }
@@ -40,13 +41,11 @@ fn add_case(conservator: Conservator, edit tx: Tx, new: Description) -> Created<
   Created(Added { id: row.required(tx.one<Int>("select id from {cases} where name = {new.name}")) })
 }
 
-data Stored is Row { id: Int, description: Description }
-
 fn replace_case(conservator: Conservator, edit tx: Tx, id: Int, description: Description) {
   cases = access.cases_for(conservator)
-  before = error.found(tx.find<Stored>(cases, id))
+  before = error.found(tx.find<Listed>(cases, id))
   materials.require_listed(edit tx, "made_of", description.capability.value.made_of)
-  tx.save(cases, before, Stored { id, description })
+  tx.save(cases, before, Listed { id, name: description.name, capability: description.capability })
 }
 
 fn list_cases(_: SignedIn<Text>, paging: owned.Wanted<100>) -> Page<Listed> {

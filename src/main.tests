@@ -269,6 +269,25 @@ test "a name may be in any script, and an accented letter has one spelling" {
   })
 }
 
+test "records whose stored names aren't plain can still be read and used" {
+  inserts: List<Sql> = [
+    "insert into object values (1, 'A  1', 'Vase')",
+    "insert into material values ('old  oak')",
+    "insert into display_case values (1, 'East ', 30, 70, 4, 30, 300, array['old  oak'], true)",
+  ]
+
+  test_db.run(main, database.Migrations.steps, inserts: inserts, () => {
+    staff = open_museum()
+    expect staff.curator.get("/materials").contains("old  oak")
+    expect staff.conservator.put("/objects/1/assessment", assessment(keep_away_from: ["old  oak"]))
+        .status()
+      == 204
+    expect staff.check([1]).text_at("unsuitable_cases.0.objections.0.reason") == "harmed_by_case"
+    expect staff.conservator.put("/cases/1", case("East")).status() == 204
+    expect staff.check([1]).text_at("suitable_cases.0.case_name") == "East"
+  })
+}
+
 // ## Checks
 // These are 100 hours each.
 const april = ("2027-04-01", "2027-04-10")

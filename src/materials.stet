@@ -10,6 +10,7 @@ import server/owned
 import server/verbs { Verbs }
 import ./access { Conservator }
 import ./conditions { Material, Materials }
+import ./names { PlainName }
 
 pub fn add_routes(edit router: http.Router<Text>) {
   router.read("GET /materials", list_materials)
@@ -22,8 +23,12 @@ fn list_materials(_: SignedIn<Text>, paging: owned.Wanted<1000>) -> Page<Listed>
   db.page<Listed>(access.materials(), "name", paging.page())
 }
 
+type NewName = PlainName where Material.of(it) is not none
+
+data NewMaterial is Json { name: NewName }
+
 // Adding one that's already on the list changes nothing.
-fn add_material(conservator: Conservator, edit tx: Tx, new: Listed) {
+fn add_material(conservator: Conservator, edit tx: Tx, new: NewMaterial) {
   if new.name != unicode.name_key(new.name) {
     fail error.with_field(
       error.bad_request("must be in lower case, with no space around it"),

@@ -8,6 +8,7 @@ import server/owned
 import server/row_ids { Id }
 import server/verbs { Verbs }
 import ./access { Objects }
+import ./names { PlainName }
 
 pub fn add_routes(edit router: http.Router<Text>) {
   router.change("POST /objects", add_object)
@@ -15,9 +16,7 @@ pub fn add_routes(edit router: http.Router<Text>) {
   router.read("GET /objects/:id", show_object)
 }
 
-type AccessionNumber = Text
-  where 1 <= it.char_count() <= 100, it == it.trim(), "can't begin or end with a space"
-
+type AccessionNumber = PlainName where 1 <= it.char_count() <= 100
 type Title = Text where 1 <= it.char_count() <= 500
 
 data NewObject is Json { accession_number: AccessionNumber, title: Title }

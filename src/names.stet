@@ -1,0 +1,13 @@
+// The names that tell objects, materials and cases apart.
+import unicode
+
+// Text that's pasted from a document often has characters that can't be seen. If those made a name
+// new, an object could get a second allowance, or be kept from one "wool" and shown with another.
+pub type PlainName = Text
+  where is_plain(it), "can't have extra or unusual spaces, unseen characters or detached accents"
+
+fn is_plain(name: Str) -> Bool {
+  name.chars.all(char => unicode.is_printable(char) and not unicode.is_default_ignorable(char))
+    and name == unicode.words(name).join(" ")
+    and name == unicode.nfc(name)
+}
