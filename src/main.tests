@@ -63,6 +63,21 @@ test "an object can't be registered twice" {
   })
 }
 
+test "an accession number is the same in capitals, in any alphabet" {
+  with_server(() => {
+    ann = hire("ann", :curator)
+    for (small, capital) in [
+      ("äm 1", "ÄM 1"),
+      ("ж-1", "Ж-1"),
+      ("ας 1", "ΑΣ 1"),
+      ("gefäß 1", "GEFÄSS 1"),
+    ] {
+      expect register(ann, capital).text_at("accession_number") == capital
+      expect register(ann, small).status() == 409
+    }
+  })
+}
+
 // ## Materials
 fn add_material(client: TestClient, name: Str) -> Reply {
   client.post("/materials", json.object().text("name", name).finish())
