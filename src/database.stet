@@ -214,5 +214,9 @@ pub Migrations is db.Schema {
           and new.lux_hours <= old.lux_hours)
         """,
     ),
+
+    // What object_by_number takes for the same letter depends on the database's locale. It stays
+    // for the objects that were registered without a key.
+    db.step("add_number_key", "alter table object add column number_key text unique"),
   ]
 }

@@ -78,6 +78,13 @@ test "an accession number is the same in capitals, in any alphabet" {
   })
 }
 
+test "an object that was stored without a key keeps its number to itself" {
+  inserts: List<Sql> = ["insert into object values (90, 'A.1', 'Vase')"]
+  test_db.run(main, database.Migrations.steps[..10], inserts: inserts, () => {
+    expect register(hire("ann", :curator), "a.1").text_at("code") == "number_taken"
+  })
+}
+
 // ## Materials
 fn add_material(client: TestClient, name: Str) -> Reply {
   client.post("/materials", json.object().text("name", name).finish())

@@ -2,6 +2,7 @@
 import error
 import json { Json }
 import sql { Row }
+import unicode
 import server/db { Page, Tx }
 import server/http { Created, SignedIn }
 import server/owned
@@ -25,8 +26,8 @@ data Object is Json, Row { id: Id<Objects>, accession_number: Text, title: Text 
 // An object that was registered twice would have two allowances, so its number has to be new.
 fn add_object(caller: SignedIn<Text>, edit tx: Tx, new: NewObject) -> Created<Object> {
   added = tx.execute_one<Object>("""
-    insert into {access.objects_to_add(caller)} (accession_number, title)
-    values ({new.accession_number}, {new.title})
+    insert into {access.objects_to_add(caller)} (accession_number, number_key, title)
+    values ({new.accession_number}, {unicode.name_key(new.accession_number)}, {new.title})
     on conflict do nothing returning *
     """)
   Created(added else fail error.conflict("That accession number is taken.", code: "number_taken"))
