@@ -48,6 +48,16 @@ test "only an admin hands out tokens, and a new token ends the last one" {
   })
 }
 
+test "the first admin can't be given a token besides ADMIN_TOKEN" {
+  with_server(() => {
+    for caller in [admin(), hire("deputy", :admin)] {
+      expect caller.post("/accounts/1/token", "").status() == 409
+    }
+
+    expect admin().post("/accounts/2/token", "").status() == 201
+  })
+}
+
 // ## Objects
 fn register(client: TestClient, number: Str) -> Reply {
   body = json.object().text("accession_number", number).text("title", "Object {number}")
