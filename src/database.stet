@@ -218,5 +218,14 @@ pub Migrations is db.Schema {
     // What object_by_number takes for the same letter depends on the database's locale. It stays
     // for the objects that were registered without a key.
     db.step("add_number_key", "alter table object add column number_key text unique"),
+
+    // The first admin's only token is ADMIN_TOKEN, so that changing that setting ends it.
+    db.step(
+      "first_admin_has_no_token",
+      """
+        update account set token_hash = null where id = 1;
+        alter table account add constraint first_admin_has_no_token check (id <> 1 or token_hash is null)
+        """,
+    ),
   ]
 }

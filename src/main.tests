@@ -1027,6 +1027,20 @@ test "a database that already has displays takes the rules about their light" {
   })
 }
 
+test "the database holds no token for the first admin, not even one from an earlier build" {
+  inserts: List<Sql> = [
+    "update account set token_hash = sha256('first')",
+    "insert into account values (90, 'deputy', 'admin', sha256('second'))",
+  ]
+
+  test_db.run(main, database.Migrations.steps[..10], inserts: inserts, () => {
+    expect with_token("first", "first").get("/objects").status() == 401
+    expect with_token("deputy", "second").get("/objects").status() == 200
+    expect refused_by(["update account set token_hash = sha256('first') where id = 1"])
+      == "first_admin_has_no_token"
+  })
+}
+
 // ## Every route
 fn set_up_staff(name: Str) -> Customer {
   staff = Staff {
