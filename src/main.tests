@@ -555,19 +555,21 @@ test "a case and an object are taken from the first day to the last, and no long
   })
 }
 
-test "when curators race for a case, an object or the last of an allowance, one gets it" {
+test "when curators race for a case, an object or the last of an allowance, one gets it and one is told why" {
   with_server(() => {
     staff = open_museum()
     (east, west) = (staff.add_case(case("East")), staff.add_case(case("West")))
     (print, bowl) = (staff.add_object(assessment(lux_hours: 9_000)), staff.add_object())
     curators = [staff.curator, hire("bo", :curator)]
-    bodies = each(
-      [booking(east, [print]), booking(east, [bowl])],
-      [booking(east, [bowl]), booking(west, [bowl])],
-      [booking(east, [print], april), booking(west, [print], may)],
+    (bodies, reason) = each(
+      ([booking(east, [print]), booking(east, [bowl])], "case_booked"),
+      ([booking(east, [bowl]), booking(west, [bowl])], "object_booked"),
+      ([booking(east, [print], april), booking(west, [print], may)], "light_allowance_exceeded"),
     )
-    statuses = tasks.map_index(2, at => curators[at].post("/displays", bodies[at]).status())
+    replies = tasks.map_index(2, at => curators[at].post("/displays", bodies[at]))
+    statuses = replies.map(reply => reply.status())
     expect statuses.has(201) and statuses.has(409)
+    for reply in replies { expect reply.status() == 201 or objection(reply) == reason }
   })
 }
 
