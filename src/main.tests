@@ -773,6 +773,69 @@ test "booking, cancelling, closing and listing all turn over at the museum's mid
   })
 }
 
+// ## Any two writes at once
+type Write =
+  | book
+  | book_its_case
+  | book_its_object
+  | book_its_light
+  | cancel
+  | close
+  | lend
+  | withdraw
+
+// The print has light left for one more display. `booked` is 0 if it has none yet.
+data Gallery { east: Int, west: Int, print: Int, bowl: Int, booked: Int }
+
+fn Staff.add_gallery(self, name: Str, has_display: Bool) -> Gallery {
+  (east, west) = (@add_case(case("{name} east")), @add_case(case("{name} west")))
+  lux_hours = if has_display { 10_000 } else { 5_000 }
+  (print, bowl) = (@add_object(assessment(lux_hours: lux_hours)), @add_object())
+  booked = if has_display {
+    @book(east, [print], ("2027-06-01", "2027-06-10")).int_at("id")
+  } else {
+    0
+  }
+
+  Gallery { east, west, print, bowl, booked }
+}
+
+// Returns the reply's status and body, less the ids, which are the body's only digits.
+fn Staff.send(self, write: Write, gallery: Gallery) -> Text {
+  Gallery { east, west, print, bowl, booked } = gallery
+  reply = match write {
+    :book => @book(east, [print])
+    :book_its_case => @book(east, [bowl])
+    :book_its_object => @book(west, [print, bowl])
+    :book_its_light => @book(west, [print], may)
+    :cancel => @curator.delete("/displays/{booked}")
+    :close => close(@curator, booked, "2027-06-01")
+    :lend => expose(@conservator, print, 2027, 1)
+    :withdraw => @conservator.delete("/objects/{print}/assessment")
+  }
+
+  "{reply.status()} {reply.body.bytes.filter(byte => not byte.is_digit()).utf8_lossy()}"
+}
+
+test "two writes at once are answered as if one had followed the other" {
+  set_time_limit(5m)
+  one = each(Write.all)
+  other = each(Write.all[Int(one)..])
+
+  // Postgres finds a conflict in another way if its tables are empty.
+  has_display = each(false, true)
+  with_server(() => {
+    staff = open_museum()
+    raced = staff.add_gallery("A", has_display)
+    at_once = tasks.map_index(2, at => staff.send([one, other][at], raced))
+
+    (first, second) = (staff.add_gallery("B", has_display), staff.add_gallery("C", has_display))
+    forward = [one, other].map(write => staff.send(write, first))
+    backward = [other, one].map(write => staff.send(write, second)).reversed()
+    expect at_once == forward or at_once == backward
+  })
+}
+
 // ## Light, against a count of each day
 // Days are numbered from this Monday, which is shortly before a leap year.
 const day_zero = Date { year: 2027, month: 12, day: 20 }
