@@ -75,6 +75,8 @@ fn save(
     }
   }
 
+  // If a booking that this transaction can't see has taken the case or an object, `do nothing` has
+  // Postgres report a serialization failure. The change is then run again, and finds the objection.
   Schedule { first_day, last_day, open_hours: week } = schedule
   display_id = row.required(tx.execute_one<Int>("""
     insert into {access.displays_for(curator)} (
@@ -86,11 +88,12 @@ fn save(
       {week.monday}, {week.tuesday}, {week.wednesday}, {week.thursday}, {week.friday},
       {week.saturday}, {week.sunday},
       {settings.humidity.min}, {settings.humidity.max}, {settings.lux}, {curator.account_id})
-    returning id
+    on conflict do nothing returning id
     """))
 
   members = group.map(exhibit => Member { display_id, object_id: exhibit.id, first_day, last_day })
-  _ = tx.insert_all(access.display_objects_for(curator), members)
+  added = tx.insert_all(access.display_objects_for(curator), members, on_conflict: "do nothing")
+  if added != members.size { panic("the objects were found to be free") }
 
   due = charges.of_display(display_id, group, schedule, settings.lux, curator.account_id)
   enter_charges(edit tx, curator, due)

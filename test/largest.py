@@ -141,6 +141,20 @@ def run():
     assert statuses == [201] * 3 + [409] * 9, statuses
     assert call(curator, "GET", f"/objects/{objects[0]}/light/2900")["left"] == 0
 
+    # Twelve bookings want one case, and then twelve want one object. Each loser is told so.
+    def refusal(booking):
+        reply = call(curator, "POST", "/displays", booking, [201, 409])
+        return [] if "id" in reply else [objection["reason"] for objection in reply["objections"]]
+
+    for year, reason, wanted in [
+        (2901, "case_booked", [(cases[0], [objects[n]]) for n in range(12)]),
+        (2902, "object_booked", [(cases[n], objects[:1]) for n in range(12)]),
+    ]:
+        span = dates(f"{year}-01-01", f"{year}-01-10")
+        bookings = [{"case_id": case_id, "object_ids": ids, **span, **settings} for case_id, ids in wanted]
+        with ThreadPoolExecutor(12) as pool:
+            assert sorted(pool.map(refusal, bookings)) == [[]] + [[reason]] * 11
+
 
 with open("server.log", "w") as log:
     server = subprocess.Popen([os.environ["PROGRAM"]], env={**os.environ, "ADMIN_TOKEN": ADMIN}, stderr=log)
