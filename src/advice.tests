@@ -39,6 +39,11 @@ test "two objects that leave a case too narrow a range are both named" {
   expect why_not(group, case(1)) == "humidity_unsuitable [1, 3]"
 }
 
+test "an object that tolerates all of a case's range isn't blamed for one that doesn't" {
+  group = [object(1, humidity(30, 70)), object(2, humidity(10, 33))]
+  expect why_not(group, case(1, humidity(30, 70))) == "humidity_unsuitable [2]"
+}
+
 test "a group with no case is always told why" (group: samples.Group, cases: samples.Cases) {
   advice = advise(group.exhibits(), cases.list(), hundred_hours())
   if advice.held_back.is_empty() and advice.separations.is_empty() {
