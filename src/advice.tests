@@ -1,3 +1,4 @@
+import ./conditions { Humidity, Percent }
 import ./samples { case, humidity, hundred_hours, object, unassessed }
 
 fn listed(objections: [Objection]) -> Text {
@@ -42,6 +43,28 @@ test "two objects that leave a case too narrow a range are both named" {
 test "an object that tolerates all of a case's range isn't blamed for one that doesn't" {
   group = [object(1, humidity(30, 70)), object(2, humidity(10, 33))]
   expect why_not(group, case(1, humidity(30, 70))) == "humidity_unsuitable [2]"
+}
+
+fn has_offer(group: [Exhibit], in_case: Case) -> Bool {
+  not offers.suitable(group, [in_case], hundred_hours()).is_empty()
+}
+
+test "humidity is blamed on an object that fails alone, or beside another that doesn't" (
+  ranges: List<Humidity>,
+  held: Humidity,
+  span: Percent,
+) {
+  east = case(1, held, span % (held.span() + 1))
+  group = List.filled_by(ranges.size, at => object(at + 1, ranges[at]))
+  suited = group.filter(one => has_offer([one], east))
+  at_fault = group.filter(one => {
+    not has_offer([one], east) or suited.any(other => not has_offer([one, other], east))
+  })
+
+  named = advise(group, [east], hundred_hours()).unsuitable_cases
+    .flat_map(unsuitable => unsuitable.objections.flat_map(objection => objection.object_ids))
+  expect named == at_fault.map(one => one.id)
+  expect named.is_empty() == has_offer(group, east)
 }
 
 test "a group with no case is always told why" (group: samples.Group, cases: samples.Cases) {
