@@ -17,6 +17,11 @@ pub Humidity is Row {
 pub fn Humidity.span(self) -> Percent { @max - @min }
 pub fn Humidity.covers(self, inner: Humidity) -> Bool { @min <= inner.min and inner.max <= @max }
 
+// This is negative if the ranges don't meet.
+pub fn Humidity.overlap(self, other: Humidity) -> Int {
+  min(@max, other.max) - max(@min, other.min)
+}
+
 // ## Light
 // Direct sunlight is about 100,000 lux. Nothing can be seen at 0, so that's never a setting.
 pub type Lux = Int where 1 <= it <= 100_000

@@ -114,19 +114,32 @@ pub fn obstacles(all: [Needs], case: Case) -> List<Objection> {
   if not can.is_in_service { found.push(Objection { reason: :case_out_of_service }) }
   if case.is_booked { found.push(Objection { reason: :case_booked }) }
 
-  // Two objects can each suit a case, and leave too little between them. Both are named then.
-  limits = limits_in(all, case)
-  cramped = safety.ids_where(all, needs => {
-    range = needs.assessment.humidity
-    min(range.max - limits.driest, limits.dampest - range.min) < can.narrowest_humidity_span
-  })
-
   fading = safety.ids_where(all, needs => needs.brightest < can.lux.min)
   harmed = safety.ids_where(all, needs => needs.must_avoid_case(case))
   found
-    + clearance.about(:humidity_unsuitable, cramped)
+    + clearance.about(:humidity_unsuitable, cramped_in(all, case))
     + clearance.about(:light_allowance_exceeded, fading)
     + clearance.about(:harmed_by_case, harmed)
+}
+
+// Returns the objects that leave the case too narrow a range of humidity. Two can each suit it, and
+// leave too little between them. Both are named then.
+fn cramped_in(all: [Needs], case: Case) -> List<Int> {
+  (held, span) = (case.capability.humidity, case.capability.narrowest_humidity_span)
+
+  // An object that the case can't hold even by itself isn't counted against the others.
+  var driest = held.min, dampest = held.max
+  for needs in all {
+    range = needs.assessment.humidity
+    if range.overlap(held) < span { continue }
+    driest = max(driest, range.min)
+    dampest = min(dampest, range.max)
+  }
+
+  safety.ids_where(all, needs => {
+    range = needs.assessment.humidity
+    range.overlap(held) < span or range.max - driest < span or dampest - range.min < span
+  })
 }
 
 // If the ranges have nothing in common, `driest` is above `dampest`.
