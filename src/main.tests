@@ -111,6 +111,21 @@ test "only a conservator adds a material, and each has one spelling" {
   })
 }
 
+test "a material that's refused in lower case is told how to be spelled" {
+  with_server(() => {
+    con = hire("con", :conservator)
+    for (typed, hint, listed) in [
+      ("weißgold", "ss for ß", "weissgold"),
+      ("χαλκός", "σ for ς", "χαλκόσ"),
+      ("\u{fb02}ax", "no ligatures", "flax"),
+    ] {
+      refused = add_material(con, typed)
+      expect refused.status() == 400 and refused.text_at("error").contains(hint)
+      expect add_material(con, listed).status() == 204
+    }
+  })
+}
+
 // ## Assessments
 data Staff { curator: TestClient, conservator: TestClient }
 
