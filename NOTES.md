@@ -45,8 +45,8 @@ SPEC.md leaves these open. Each says what the program does until the owner decid
   days until then stay charged, even if the objects were never installed.
 - A display that has lost its clearance keeps its case, its objects and its light until a curator
   cancels it or closes it.
-- Accession numbers are unique, whatever their case. Materials are named in lower case, and have to
-  be on the museum's list.
+- Accession numbers are unique, whatever their case. Materials are named in lower case, with ss for
+  ß, σ for ς and no ligatures, and have to be on the museum's list.
 - An accession number, or the name of a material or a case, is refused if it has an unseen
   character (even a joiner), an accent that's detached from its letter (it has to be in NFC), or any
   space but single ordinary ones between its words.

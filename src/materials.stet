@@ -31,7 +31,7 @@ data NewMaterial is Json { name: NewName }
 fn add_material(conservator: Conservator, edit tx: Tx, new: NewMaterial) {
   if new.name != unicode.name_key(new.name) {
     fail error.with_field(
-      error.bad_request("must be in lower case, with no space around it"),
+      error.bad_request("must be in lower case, with ss for ß, σ for ς and no ligatures"),
       "name",
     )
   }
