@@ -4,7 +4,7 @@ import json { Json }
 import ./clearance { Objection }
 import ./offers { Offer }
 import ./safety { Case, Exhibit, Needs, Settings, ids_where }
-import ./schedule { OpenYear, Schedule }
+import ./schedule { OpenYear, Schedule, lists_years }
 import ./separations { Separation }
 import ./split { Part }
 
@@ -59,6 +59,7 @@ spec fn is_safely_placed(
 pub fn advise(group: [Exhibit], cases: [Case], schedule: Schedule) -> Advice {
   claim result.suitable_cases == offers.suitable(group, cases, schedule)
   claim result.separations == separations.among(safety.needs_of(group, schedule))
+  claim lists_years(result.open_hours, schedule)
   claim (result.suggested_split is none) == not result.suitable_cases.is_empty()
 
   // A split names objects by their ids, which are the keys of their table.

@@ -475,6 +475,16 @@ test "only a conservator enters or corrects light, and may enter more than the a
   })
 }
 
+test "removing an entry leaves all other light as it was" {
+  with_server(() => {
+    staff = open_museum()
+    print = staff.add_object()
+    entries = [1, 20, 300].map(light => expose(staff.conservator, print, 2027, light).int_at("id"))
+    expect staff.conservator.delete("/exposures/{entries[1]}").status() == 204
+    expect staff.light_used(print) == "301.00"
+  })
+}
+
 // ## Bookings
 const may = ("2027-05-01", "2027-05-10")
 
@@ -646,6 +656,34 @@ test "a display stops being cleared when the records change under it" {
     shown = staff.curator.get("/displays/{id}")
     expect shown.json_at("is_cleared") == "false" and objection(shown) == reason
     expect staff.curator.get("/displays").json_at("items.0") == shown.body
+  })
+}
+
+test "a check, a booking and a booked display count all other light, in each of their years" {
+  year = each(2027..=2029)
+  is_from_loan = each(false, true)
+  with_server(() => {
+    staff = open_museum()
+    (east, print) = (staff.add_case(case("East")), staff.add_object(assessment(lux_hours: 9_000)))
+    other_light = if is_from_loan {
+      expose(staff.conservator, print, year, 5_000)
+    } else {
+      staff.book(east, [print], ("{year}-04-01", "{year}-04-10"))
+    }
+
+    expect other_light.status() == 201
+
+    winter = ("2027-12-22", "2028-01-10")  // 100 hours in each year
+    most = if year == 2029 { 90 } else { 40 }
+    expect staff.check([print], winter).json_at("suitable_cases.0.lux") == range((30, most))
+    expect objection(staff.book(east, [print], winter, lux: most + 1)) == "light_allowance_exceeded"
+
+    path = "/displays/{staff.book(east, [print], winter, lux: most).int_at("id")}"
+    expect staff.curator.get(path).json_at("is_cleared") == "true"
+    expect staff.conservator.put("/objects/{print}/assessment", assessment(lux_hours: 8_999))
+        .status()
+      == 204
+    expect objection(staff.curator.get(path)) == "light_allowance_exceeded"
   })
 }
 
