@@ -107,6 +107,8 @@ test "only a conservator adds a material, and each has one spelling" {
       and add_material(admin(), "wool").status() == 403
     for name in ["wool", "oak", "wool"] { expect add_material(con, name).status() == 204 }
     for name in ["Wool", "wool ", " ", ""] { expect add_material(con, name).status() == 400 }
+    expect add_material(con, "x".repeat(61)).text_at("error")
+      == "name: must have 1 to 60 characters"
     expect ann.get("/materials").json_at("items") == `[{"name":"oak"},{"name":"wool"}]`
   })
 }

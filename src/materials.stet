@@ -23,7 +23,7 @@ fn list_materials(_: SignedIn<Text>, paging: owned.Wanted<1000>) -> Page<Listed>
   db.page<Listed>(access.materials(), "name", paging.page())
 }
 
-type NewName = PlainName where Material.of(it) is not none
+type NewName = PlainName where Material.of(it) is not none, "must have 1 to 60 characters"
 
 data NewMaterial is Json { name: NewName }
 
