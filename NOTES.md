@@ -14,7 +14,14 @@ SPEC.md leaves these open. Each says what the program does until the owner decid
 - **May light from a loan be removed?** Yes, by a conservator, since a mistaken entry can't be told
   from a true one. The entry isn't kept. So rule 7 covers only the displays that are booked here.
 - **Is an admin trusted?** Yes. An admin's own token can't assess or book, but an admin can issue a
-  token for any account, and could then act as a conservator despite rule 3.
+  token for any account, and could then act as a conservator despite rule 3. The record then
+  names that conservator.
+- **How is an account closed?** By issuing it a token and throwing that away. No route lists the
+  accounts, so any that were added with a leaked `ADMIN_TOKEN` have to be found in the database.
+- **Do accession numbers have a format?** No. So "T.1", "T 1" and "Т.1" with a Cyrillic Т are three
+  objects, each with its own allowance. Materials that look alike across alphabets are separate too.
+- **Whose word are the open hours?** The curator's. The museum's own aren't recorded, so a display
+  that's booked with no open hours is charged no light.
 - **Does size matter?** The spec doesn't mention it, so whether the objects fit in a case isn't
   checked.
 
@@ -51,6 +58,7 @@ SPEC.md leaves these open. Each says what the program does until the owner decid
   character (even a joiner), an accent that's detached from its letter (it has to be in NFC), or any
   space but single ordinary ones between its words.
 - Objects, cases and materials aren't deleted. A case is retired by taking it out of service.
+- `GET /healthz` says that the server is up, and doesn't ask the database.
 - A group has at most 200 objects, a list of materials 50, and the museum 2,000 cases. A display's
   last year is at most 25 after its first. An allowance or an exposure is at most a billion
   lux-hours.

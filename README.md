@@ -61,8 +61,8 @@ api $ann GET /objects/1/light/2040
 ## Routes
 
 Each needs a bearer token, apart from `GET /healthz`. A list has `items` and `next`, and takes
-`limit` and `after`. A write that's sent again with the same `Idempotency-Key` header isn't done
-twice, unless it asks for a token.
+`limit` and `after`. A write that's sent again within a day with the same `Idempotency-Key` header
+isn't done twice, unless it asks for a token.
 
 | Route | Who | What it does |
 |-|-|-|
@@ -134,14 +134,19 @@ The **database checks** these as each change is made, whatever code makes it:
 - A display keeps its objects, first day, hours and lux, and can't be extended.
 - A display isn't deleted once it has opened, or shortened by a day that it has shown. The database
   doesn't know the museum's zone, so it only protects a day from noon UTC on that day.
+- Account 1 has no stored token.
 
 These are **only tested**:
 
 - Reading the records and bookings from the database, adding up an object's other light, the
   statements that store a booking or end it, and writing the replies.
+- That a route applies the rules to the objects, case and dates that it was sent.
+- That an object, a material or a case isn't added again under a name that differs only in spacing
+  or unseen characters, and nor is an object or a material in capitals.
 - Which day is today at the museum, for booking, cancelling, closing and listing.
 - The reasons that are given, and that a split uses each case and object once, and leaves out no
   object that a spare case would suit.
 - Who may do what, including that a conservator can't remove a display's light. A generated test
   tries every route as an admin, a curator and a conservator.
-- Bookings that race or are retried, and closings that race.
+- Bookings that are retried, and races between bookings, cancellings, closings, light from a loan
+  and a withdrawn assessment.
