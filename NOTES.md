@@ -1,29 +1,7 @@
 # Notes
 
 ## Open questions
-SPEC.md leaves these open. Each says what the program does until the owner decides.
-
-- **What is "that year"?** A calendar year. A display that runs over New Year has to fit each year's
-  allowance by itself. So an object can get two allowances in twelve months, which a rolling year
-  wouldn't permit.
-- **Do only earlier displays count?** No. Displays that are booked for later in the year count too,
-  or booking the spring after the autumn could overspend the allowance.
-- **What if a conservator's records change after a display is booked?** The record is always
-  accepted, since it's a fact about the object. The display stays booked, but is no longer shown as
-  cleared, and says why. Nobody is notified.
-- **May light from a loan be removed?** Yes, by a conservator, since a mistaken entry can't be told
-  from a true one. The entry isn't kept. So rule 7 covers only the displays that are booked here.
-- **Is an admin trusted?** Yes. An admin's own token can't assess or book, but an admin can issue a
-  token for any account, and could then act as a conservator despite rule 3. The record then
-  names that conservator.
-- **How is an account closed?** By issuing it a token and throwing that away. No route lists the
-  accounts, so any that were added with a leaked `ADMIN_TOKEN` have to be found in the database.
-- **Do accession numbers have a format?** No. So "T.1", "T 1" and "Т.1" with a Cyrillic Т are three
-  objects, each with its own allowance. Materials that look alike across alphabets are separate too.
-- **Whose word are the open hours?** The curator's. The museum's own aren't recorded, so a display
-  that's booked with no open hours is charged no light.
-- **Does size matter?** The spec doesn't mention it, so whether the objects fit in a case isn't
-  checked.
+None.
 
 ## Rules that must always hold
 1. The humidity range that I'm given for a case lies within the range of every object in it.
@@ -34,10 +12,26 @@ SPEC.md leaves these open. Each says what the program does until the owner decid
 5. If a case would suit my group, I'm told of it.
 6. No case and no object is booked for two displays on the same day.
 7. Light that an object has already had on display is never forgotten.
+8. Light that a conservator has entered never vanishes from the record, and if it's void I can see
+   who voided it and when.
+9. An object's used light is exactly its displays' light plus its entries that aren't void, wherever
+   it's counted.
+10. A token that has been ended never works again, and no list gives away a token or its hash.
 
 ## Other rules
 - Everyone who is signed in works for the one museum, and may read all of its objects, cases and
-  displays. An admin can't assess or book.
+  displays, and list its accounts. An admin can't assess or book.
+- An admin is trusted. An admin can issue a token for another account, and could then act as a
+  conservator despite rule 3. The record then names that conservator.
+- An admin shuts an account out by ending its token. The account stays listed, all that it recorded
+  stands, and a new token lets it in again. Account 1 can't be shut out.
+- A year is a calendar year. A display that runs over New Year has to fit each year's allowance by
+  itself, and displays that are booked for later in a year count too.
+- A conservator's change is always accepted. A display that it makes unsafe stays booked, but reads
+  as not cleared, and says why. Nobody is notified.
+- Any conservator may void an entry of light, but not a display's own. A void entry stays listed and
+  counts for nothing. It can't be voided again or restored, so the light is entered afresh.
+- Whether the objects fit in a case isn't checked.
 - An object's own materials don't count against it. Harm has a direction, but one direction is
   enough to separate a pair.
 - An assessment doesn't expire. A new one replaces the last, which isn't kept.
@@ -46,6 +40,9 @@ SPEC.md leaves these open. Each says what the program does until the owner decid
 - A case holds one display at a time, and a display's first and last days both count. To change its
   group or its settings, cancel it or close it, and book another.
 - The same weekly hours apply throughout a display. Holidays are charged as open days.
+- A check or a booking is refused if its week has no open hours. Any other week is the curator's
+  word, even if the dates fall only on its closed days. A display that's already stored with no open
+  hours can still be shown, listed, cancelled and closed.
 - A display can't be booked to start before today, though past dates can be checked. A conservator
   enters earlier light as an exposure, which may be over the allowance.
 - From its first day, a display can't be cancelled, and can't be closed earlier than today. So its
@@ -54,9 +51,12 @@ SPEC.md leaves these open. Each says what the program does until the owner decid
   cancels it or closes it.
 - Accession numbers are unique, whatever their case. Materials are named in lower case, with ss for
   ß, σ for ς and no ligatures, and have to be on the museum's list.
+- Accession numbers have no format. So "T.1", "T 1" and "Т.1" with a Cyrillic Т are three objects,
+  each with its own allowance. Materials that look alike across alphabets are separate too.
 - An accession number, or the name of a material or a case, is refused if it has an unseen
   character (even a joiner), an accent that's detached from its letter (it has to be in NFC), or any
   space but single ordinary ones between its words.
+- Names that were stored before those rules on spelling stay as they are, and may get a twin.
 - Objects, cases and materials aren't deleted. A case is retired by taking it out of service.
 - `GET /healthz` says that the server is up, and doesn't ask the database.
 - A group has at most 200 objects, a list of materials 50, and the museum 2,000 cases. A display's
