@@ -72,7 +72,7 @@ isn't done twice, unless it asks for a token.
 | `POST /objects` | anyone | Registers an object |
 | `PUT`, `DELETE /objects/:id/assessment` | conservator | Records or withdraws its assessment |
 | `POST /objects/:id/exposures` | conservator | Enters light from elsewhere: `year`, `lux_hours` and a `note` |
-| `DELETE /exposures/:id` | conservator | Removes such an entry |
+| `DELETE /exposures/:id` | conservator | Makes such an entry void. It stays listed, with `voided_by` and `voided_at`, and counts for nothing |
 | `POST /cases`, `PUT /cases/:id` | conservator | Describes a case |
 | `POST /checks` | anyone | Compares a group with every case, and reserves nothing |
 | `POST /displays` | curator | Books a display, or answers 409 with `objections` |

@@ -125,11 +125,15 @@ pub fn cases_for(_: Conservator) -> sql.Writable<Cases, sql.Everyone> { Cases.ro
 pub type Exposures {}
 Exposures is tables.Shared { name = "exposure" }
 
-pub fn exposures() -> sql.Rows<Exposures> { Exposures.rows().read_only() }
+// This is the light that counts.
+pub fn exposures() -> sql.Rows<Exposures> { exposures_with_void().where("voided_at is null") }
 
-// A conservator keeps the light that came from elsewhere, and can't touch a display's.
+pub fn exposures_with_void() -> sql.Rows<Exposures> { Exposures.rows().read_only() }
+
+// A conservator keeps the light that came from elsewhere, and can't touch a display's or an entry
+// that's already void.
 pub fn exposures_for(_: Conservator) -> sql.Writable<Exposures, sql.Everyone> {
-  Exposures.rows().restrict_to("display_id is null")
+  Exposures.rows().restrict_to("display_id is null").where("voided_at is null")
 }
 
 pub fn display_light_for(_: Curator) -> sql.Writable<Exposures, sql.Everyone> {

@@ -204,7 +204,7 @@ pub Migrations is db.Schema {
       "(new.display_id, new.object_id) = (old.display_id, old.object_id)",
     ),
 
-    // So only an insert can add to a display's light, and display_within_allowance sees it all.
+    // So only an insert can add to a display's light, and the allowance's rule sees it all.
     db_rules.on_update(
       "charge_only_falls",
       "exposure",
@@ -227,5 +227,31 @@ pub Migrations is db.Schema {
         alter table account add constraint first_admin_has_no_token check (id <> 1 or token_hash is null)
         """,
     ),
+
+    // An older build would count void light and delete entries, so it must not start.
+    db.step(
+      "add_exposure_voiding",
+      """
+        alter table exposure
+          add column voided_by bigint references account,
+          add column voided_at timestamptz,
+          add constraint void_is_signed check ((voided_by is null) = (voided_at is null)),
+          add constraint charge_is_not_void check (display_id is null or voided_at is null)
+        """,
+    ).block_rollback(),
+
+    // This is display_within_allowance, less the void entries. It comes first, to leave no gap.
+    db_rules.on_insert(
+      "charge_within_allowance",
+      "exposure",
+      """
+        new.display_id is null
+        or (
+          select sum(lux_hours) from exposure
+          where object_id = new.object_id and year = new.year and voided_at is null
+        ) <= (select yearly_lux_hours from assessment where object_id = new.object_id)
+        """,
+    ),
+    db_rules.drop("display_within_allowance"),
   ]
 }

@@ -15,7 +15,7 @@ import ./objects
 pub fn add_routes(edit router: http.Router<Text>) {
   router.change("POST /objects/:id/exposures", add_exposure)
   router.query("GET /objects/:id/exposures", list_exposures)
-  router.change("DELETE /exposures/:id", remove_exposure)
+  router.change("DELETE /exposures/:id", void_exposure)
   router.query("GET /objects/:id/light/:year", show_balance)
 }
 
@@ -46,6 +46,8 @@ data Exposure is Json, Row {
   display_id: Int?,
   note: Text,
   recorded_by: Int,
+  voided_by: Int?,
+  voided_at: Moment?,
 }
 
 fn list_exposures(
@@ -55,12 +57,15 @@ fn list_exposures(
   paging: owned.Wanted<100>,
 ) -> Page<Exposure> {
   objects.require_registered(edit tx, id)
-  tx.page<Exposure>(access.exposures().where("object_id = {id}"), "id", paging.page())
+  tx.page<Exposure>(access.exposures_with_void().where("object_id = {id}"), "id", paging.page())
 }
 
-// This is for an entry that was made by mistake.
-fn remove_exposure(conservator: Conservator, edit tx: Tx, id: Int) {
-  tx.must_change("delete from {access.exposures_for(conservator)} where id = {id}")
+// This is for an entry that was made by mistake. It stays on record, and counts for nothing.
+fn void_exposure(conservator: Conservator, edit tx: Tx, id: Int) {
+  tx.must_change("""
+    update {access.exposures_for(conservator)}
+    set voided_by = {conservator.account_id}, voided_at = now() where id = {id}
+    """)
 }
 
 // An object with no assessment has no allowance. If it has had too much, `left` is negative.

@@ -60,6 +60,9 @@ claim never uses access.display_objects_for except [bookings.save]
 claim never uses access.display_light_for except [bookings.enter_charges, endings.shorten]
 claim never uses bookings.enter_charges except [bookings.save]
 
+// Only the list of an object's exposures is given the void ones.
+claim never uses access.exposures_with_void except [access.exposures, exposures.list_exposures]
+
 // ## The server
 fn add_routes(edit router: http.Router<Text>) {
   accounts.add_routes(edit router)

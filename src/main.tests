@@ -13,7 +13,7 @@ import server/scenarios { Reply, TestClient, anonymous, as_user, day, kill, star
 import server/test_db
 import ./conditions { Lux, LuxHours }
 import ./samples
-import ./schedule { Week }
+import ./schedule { DailyHours, Week }
 
 with scenarios
 
@@ -477,7 +477,7 @@ test "only a conservator enters or corrects light, and may enter more than the a
   })
 }
 
-test "removing an entry leaves all other light as it was" {
+test "voiding an entry leaves all other light as it was" {
   with_server(() => {
     staff = open_museum()
     print = staff.add_object()
@@ -828,6 +828,100 @@ test "booking, cancelling, closing and listing all turn over at the museum's mid
   })
 }
 
+// ## Void light
+const march = ("2040-03-01", "2040-03-20")  // 160 hours, at 8 a day
+
+fn week_of(monday: DailyHours, others: DailyHours) -> Week {
+  Week {
+    monday,
+    tuesday: others,
+    wednesday: others,
+    thursday: others,
+    friday: others,
+    saturday: others,
+    sunday: others,
+  }
+}
+
+// Returns a proposal or a booking with other hours than the usual ten a day.
+fn with_week(body: Str, week: Week) -> Text {
+  body.replace(json.encode(samples.hundred_hours().open_hours), json.encode(week))
+}
+
+fn void(client: TestClient, entry: Int) -> Int { client.delete("/exposures/{entry}").status() }
+
+fn Staff.entries(self, id: Int) -> Reply { @curator.get("/objects/{id}/exposures") }
+
+test "a void entry stays on record, says who voided it and when, and counts for nothing" {
+  with_server(() => {
+    staff = open_museum()
+    (first, second) = (staff.conservator, hire("cal", :conservator))
+    (east, shawl) = (staff.add_case(case("East")), staff.add_object(assessment((45, 55), 15_000)))
+    in_march = with_week(booking(east, [shawl], march), week_of(8, 8))
+    balance = "/objects/{shawl}/light/2040"
+
+    lent = first.post("/objects/{shawl}/exposures", `{"year":2040,"lux_hours":12000,"note":"loan"}`)
+    loan = lent.int_at("id")
+    refused = staff.curator.post("/displays", in_march)
+    expect refused.status() == 409 and objection(refused) == "light_allowance_exceeded"
+
+    skip_days(1)
+    expect void(second, loan) == 204
+    voided_at = staff.entries(shawl).text_at("items.0.voided_at")
+    expect voided_at.starts_with("2027-03-02T09:0")
+    on_record = staff.entries(shawl).json_at("items.0")
+    expect on_record
+      == `{"id":1,"year":2040,"lux_hours":12000.00,"note":"loan","recorded_by":3,"voided_by":4,`
+        + "\"voided_at\":\"{voided_at}\"}"
+    expect first.get(balance).body
+      == `{"year":2040,"used":0.00,"allowance":15000.00,"left":15000.00}`
+    advice = first.post("/checks", with_week(proposal([shawl], march).finish(), week_of(8, 8)))
+    expect advice.json_at("suitable_cases.0.lux") == range((30, 93))
+    booked = staff.curator.post("/displays", in_march)
+    expect booked.status() == 201 and staff.light_used(shawl, 2040) == "8000.00"
+
+    // Neither a void entry nor a display's own can be voided.
+    skip_days(1)
+    expect void(first, loan) == 404
+      and void(first, staff.entries(shawl).int_at("items.1.id")) == 404
+    expect staff.entries(shawl).json_at("items.0") == on_record
+    expect not staff.entries(shawl).json_at("items.1").contains("voided")
+
+    // Voiding an entry gives a display its clearance back.
+    display = "/displays/{booked.int_at("id")}"
+    expect expose(first, shawl, 2040, 7_000).status() == 201
+    excess = expose(first, shawl, 2040, 500).int_at("id")
+    expect void(staff.curator, excess) == 403 and void(admin(), excess) == 403
+    expect staff.light_used(shawl, 2040) == "15500.00"
+    expect first.get(display).json_at("is_cleared") == "false"
+
+    expect void(first, excess) == 204
+    expect first.get(balance).body
+      == `{"year":2040,"used":15000.00,"allowance":15000.00,"left":0.00}`
+    expect first.get(display).json_at("is_cleared") == "true"
+    listed = staff.entries(shawl)
+    expect listed.int_at("items.size") == 4
+    for at, is_void in [true, false, false, true] {
+      expect listed.json_at("items.{at}").contains("voided_by") == is_void
+    }
+  })
+}
+
+test "when conservators void an entry at the same time, it names the one who was told so" {
+  with_server(() => {
+    staff = open_museum()
+    print = staff.add_object()
+    entry = expose(staff.conservator, print, 2027, 1_000).int_at("id")
+    conservators = [staff.conservator, hire("cal", :conservator)]  // accounts 3 and 4
+    leader = each(0, 1)
+    statuses = tasks.map_index(2, at => void(conservators[(at + leader) % 2], entry))
+
+    expect statuses.sorted() == [204, 404]
+    winner = if statuses[0] == 204 { leader } else { 1 - leader }
+    expect staff.entries(print).int_at("items.0.voided_by") == 3 + winner
+  })
+}
+
 // ## Any two writes at once
 type Write =
   | book
@@ -908,8 +1002,7 @@ fn Staff.expect_exact_light(
   last: Int,
   closings: [Int],
 ) {
-  body = booking(case_id, ids, ("{numbered(first)}", "{numbered(last)}"), lux)
-    .replace(json.encode(samples.hundred_hours().open_hours), json.encode(week))
+  body = with_week(booking(case_id, ids, ("{numbered(first)}", "{numbered(last)}"), lux), week)
   display = @curator.post("/displays", body).int_at("id")
   @expect_charged(ids, week, lux, first, last)
   for closing in closings {
@@ -1017,7 +1110,7 @@ test "the database refuses an overlap or an overspent allowance from any code" {
       "insert into display values (9, '', 1, '2027-05-03', '2027-05-03', 1.01, 0, 0, 0, 0, 0, 0, 45, 55, 1, 1)",
       "insert into display_object values (9, 1, '2027-05-03', '2027-05-03')",
       "insert into exposure values (90, 1, 2027, 1.01, '', 1, 9)",
-    ]) == "display_within_allowance"
+    ]) == "charge_within_allowance"
 
     expect refused_by([
       "insert into display values (9, '', 1, '2027-05-03', '2027-05-03', 1, 0, 0, 0, 0, 0, 0, 45, 55, 1, 1)",
@@ -1030,7 +1123,7 @@ test "the database refuses an overlap or an overspent allowance from any code" {
       "insert into display values (10, '', 2, '2027-05-03', '2027-05-03', 0, 0, 0, 0, 0, 0, 0, 45, 55, 1, 1)",
       "insert into display_object values (10, 3, '2027-05-03', '2027-05-03')",
       "insert into exposure values (91, 3, 2027, 0, '', 1, 10)",
-    ]) == "display_within_allowance"
+    ]) == "charge_within_allowance"
   })
 }
 
