@@ -130,10 +130,13 @@ The **database checks** these as each change is made, whatever code makes it:
 - No case or object is booked twice for a day.
 - A display has one charge for each of its objects and years, and no others. Each equals its lux
   times its open hours, which the database works out for itself.
-- A new charge is within an assessed allowance, and no update raises a charge or moves it.
+- A new charge, with the year's other light that isn't void, is within an assessed allowance. No
+  update raises a charge or moves it.
 - A display keeps its objects, first day, hours and lux, and can't be extended.
 - A display isn't deleted once it has opened, or shortened by a day that it has shown. The database
   doesn't know the museum's zone, so it only protects a day from noon UTC on that day.
+- A conservator's entry of light isn't deleted or altered, except to be voided once, with an account
+  and a time. A display's own light is never void.
 - Account 1 has no stored token.
 
 These are **only tested**:

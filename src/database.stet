@@ -253,5 +253,18 @@ pub Migrations is db.Schema {
         """,
     ),
     db_rules.drop("display_within_allowance"),
+
+    // A conservator's entry is never deleted, and its only change is to be voided, once.
+    db_rules.on_delete("entry_stays", "exposure", "old.display_id is not null"),
+    db_rules.on_update(
+      "entry_is_only_voided",
+      "exposure",
+      """
+        old.display_id is not null
+        or (old.voided_at is null
+          and (new.id, new.object_id, new.year, new.lux_hours, new.note, new.recorded_by)
+            = (old.id, old.object_id, old.year, old.lux_hours, old.note, old.recorded_by))
+        """,
+    ),
   ]
 }

@@ -922,6 +922,95 @@ test "when conservators void an entry at the same time, it names the one who was
   })
 }
 
+test "a booking that races with the voiding that would clear it is charged only if it's booked" {
+  with_server(() => {
+    staff = open_museum()
+    (east, print) = (staff.add_case(case("East")), staff.add_object(assessment(lux_hours: 5_000)))
+    entry = expose(staff.conservator, print, 2027, 1).int_at("id")
+    voider = each(0, 1)
+    statuses = tasks.map_index(2, at => {
+      if at == voider { void(staff.conservator, entry) } else { staff.book(east, [print]).status() }
+    })
+
+    expect statuses[voider] == 204
+    expect (statuses[1 - voider], staff.light_used(print)) is (201, "5000.00") | (409, "0.00")
+  })
+}
+
+// An object has 20,000 lux-hours a year, and each display takes 5,000 of them.
+type LoanLight = Int where 0 <= it <= 12_000
+type Slot = Int where 0 <= it <= 3
+type LightStep = lend(LoanLight) | void(Slot) | book(Slot) | cancel(Slot)
+type LightSteps = List<LightStep> where it.size <= 16
+
+data Loan { id: Int, lux_hours: Int, is_void: Bool }
+
+test "after any steps, every entry is listed, and light is counted alike everywhere" (
+  steps: LightSteps,
+) {
+  set_time_limit(5m)
+  with_server(() => {
+    staff = open_museum()
+    east = staff.add_case(case("East", lux: (1, 300)))
+    print = staff.add_object(assessment(lux_hours: 20_000))
+    var loans = List<Loan>(), booked = Map<Int, Int>(), used = 0
+
+    for step in steps {
+      match step {
+        :lend(lux_hours) => {
+          id = expose(staff.conservator, print, 2027, lux_hours).int_at("id")
+          loans.push(Loan { id, lux_hours, is_void: false })
+        }
+        :void(slot) => if not loans.is_empty() {
+          edit loan = loans[slot % loans.size]
+          expect void(staff.conservator, loan.id) == if loan.is_void { 404 } else { 204 }
+          loan.is_void = true
+        }
+        :book(slot) => {
+          reply = staff.book(east, [print], ("2027-0{5 + slot}-01", "2027-0{5 + slot}-10"))
+          expect reply.status() == if booked.has(slot) or used > 15_000 { 409 } else { 201 }
+          if reply.status() == 201 { booked[slot] = reply.int_at("id") }
+        }
+        :cancel(slot) => if booked.swap_remove(slot) is some(id) {
+          expect staff.curator.delete("/displays/{id}").status() == 204
+        }
+      }
+
+      used = 5_000 * booked.size + loans.sum(loan => if loan.is_void { 0 } else { loan.lux_hours })
+      staff.expect_used(print, used)
+    }
+
+    listed = json.parse(staff.entries(print).body)
+      .at("items")
+      .items()
+      .filter(item => item.at("display_id").opt_int() is none)
+      .map(item => Loan {
+        id: item.at("id").int(),
+        lux_hours: item.at("lux_hours").float().to_int() else panic("that isn't an amount"),
+        is_void: item.at("voided_by").opt_int() == 3,
+      })
+
+    expect listed == loans
+  })
+}
+
+// Looks at the object's balance, at a check of 100 hours, and at each display's clearance.
+fn Staff.expect_used(self, id: Int, used: Int) {
+  expect @light_used(id) == "{used}.00"
+
+  (advice, most) = (@check([id]), (20_000 - used) / 100)
+  if most >= 1 {
+    expect advice.json_at("suitable_cases.0.lux") == range((1, most))
+  } else {
+    expect advice.int_at("suitable_cases.size") == 0
+  }
+
+  shown = @curator.get("/displays")
+  for at in 0..shown.int_at("items.size") {
+    expect shown.json_at("items.{at}.is_cleared") == "{used <= 20_000}"
+  }
+}
+
 // ## Any two writes at once
 type Write =
   | book
@@ -1219,6 +1308,41 @@ test "the database refuses to forget a day that was shown, or to add light by an
       "update display set last_day = '2027-04-04'",
       "update exposure set lux_hours = 2000",
     ]) is none
+  })
+}
+
+test "the database refuses to lose, alter or restore an entry, or to void a charge, from any code" {
+  with_server(() => {
+    staff = open_museum()
+    (east, vase) = (staff.add_case(case("East")), staff.add_object())
+    for id in [1, 2] {
+      expect expose(staff.conservator, vase, 2027, 100).int_at("id") == id
+    }
+
+    expect void(staff.conservator, 2) == 204 and staff.book(east, [vase]).status() == 201
+    expect staff.add_object() == 2
+
+    // Entry 1 counts, 2 is void, and 3 is the display's.
+    attempts: List<(Sql, Str)> = [
+      ("delete from exposure where id = 1", "entry_stays"),
+      ("delete from exposure where id = 2", "entry_stays"),
+      ("update exposure set id = 90 where id = 1", "entry_is_only_voided"),
+      ("update exposure set object_id = 2 where id = 1", "entry_is_only_voided"),
+      ("update exposure set year = 2026 where id = 1", "entry_is_only_voided"),
+      ("update exposure set lux_hours = 0 where id = 1", "entry_is_only_voided"),
+      ("update exposure set note = '' where id = 1", "entry_is_only_voided"),
+      ("update exposure set recorded_by = 1 where id = 1", "entry_is_only_voided"),
+      ("update exposure set voided_by = 1 where id = 2", "entry_is_only_voided"),
+      (
+        "update exposure set voided_by = null, voided_at = null where id = 2",
+        "entry_is_only_voided",
+      ),
+      ("update exposure set voided_at = now() where id = 1", "void_is_signed"),
+      ("update exposure set voided_by = 3 where id = 1", "void_is_signed"),
+      ("update exposure set voided_by = 3, voided_at = now() where id = 3", "charge_is_not_void"),
+    ]
+
+    for (statement, rule) in attempts { expect refused_by([statement]) == rule }
   })
 }
 
