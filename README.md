@@ -84,7 +84,8 @@ isn't done twice, unless it asks for a token.
 | `GET /displays`, `/displays/:id` | anyone | Says whether each `is_cleared` by today's records. The list takes `object_id`, `case_id` and `since`, which is today unless it's given |
 
 Humidity is in whole percent, and brightness in whole lux. Hours and lux-hours have up to two
-decimal places. A case can hold any range inside its `humidity` whose ends are at least
+decimal places. A check or a booking whose `open_hours` are 0 on all seven days gets 400, with the
+code `no_open_hours`. A case can hold any range inside its `humidity` whose ends are at least
 `narrowest_humidity_span` apart. A check's reply has:
 
 - `suitable_cases`: each with the widest `humidity` range and the range of `lux` that suit every

@@ -15,7 +15,7 @@ import ./charges { Charge }
 import ./clearance { Objection }
 import ./records { ObjectIds }
 import ./safety { Case, Exhibit, Settings }
-import ./schedule { Schedule }
+import ./schedule { Schedule, has_open_day }
 
 pub fn add_routes(edit router: http.Router<Text>) { router.change("POST /displays", book) }
 
@@ -35,6 +35,7 @@ data Refused is Json { error: Text, code: Text, objections: List<Objection> }
 // The transaction is serializable, so what's read here is still so when the booking is saved.
 fn book(curator: Curator, edit tx: Tx, new: NewDisplay) -> http.Response {
   (schedule, settings) = (new.schedule.value, new.settings.value)
+  schedule.open_hours.require_open_hours()
   if schedule.first_day < calendar.today() {
     fail error.with_field(
       error.bad_request("can't be in the past", code: "in_the_past"),
@@ -66,6 +67,7 @@ fn save(
   settings: Settings,
 ) -> Int {
   proved require safety.is_safe(group, case, schedule, settings)
+  proved require has_open_day(schedule.open_hours)
 
   // The display is charged once, for the light that it was cleared for.
   claim enter_charges.calls.size <= 1

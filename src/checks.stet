@@ -15,6 +15,8 @@ data Proposal is Json { object_ids: ObjectIds, schedule: format.Flat<Schedule> }
 // The comparison runs after the snapshot has ended, so that a large one doesn't hold a connection.
 fn check_group(_: SignedIn<Text>, request: http.Request, proposal: Proposal) -> Advice {
   schedule = proposal.schedule.value
+  schedule.open_hours.require_open_hours()
+
   (group, cases) = db.snapshot(tx => {
     (records.group(edit tx, proposal.object_ids, schedule), records.all_cases(edit tx, schedule))
   })

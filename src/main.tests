@@ -1011,6 +1011,79 @@ fn Staff.expect_used(self, id: Int, used: Int) {
   }
 }
 
+// ## A week with no open hours
+test "a week with no open hours is refused, but dates that are all closed aren't" {
+  with_server(() => {
+    staff = open_museum()
+    (east, shawl) = (staff.add_case(case("East")), staff.add_object(assessment((45, 55), 15_000)))
+    spring = ("2041-03-01", "2041-05-31")
+    for (path, body) in [
+      ("/checks", proposal([shawl], spring).finish()),
+      ("/displays", booking(east, [shawl], spring)),
+    ] {
+      refused = staff.curator.post(path, with_week(body, week_of(0, 0)))
+      expect refused.status() == 400
+      expect refused.text_at("field") == "open_hours" and refused.text_at("code") == "no_open_hours"
+    }
+
+    expect staff.curator.get("/displays").int_at("items.size") == 0
+
+    // A closed Monday needs none of the allowance.
+    expect expose(staff.conservator, shawl, 2040, 15_000).status() == 201
+    monday = with_week(booking(east, [shawl], ("2040-04-02", "2040-04-02")), week_of(0, 8))
+    expect staff.curator.post("/displays", monday).status() == 201
+    expect staff.light_used(shawl, 2040) == "15000.00"
+  })
+}
+
+test "the least time on any one day is enough for a week" {
+  with_server(() => {
+    staff = open_museum()
+    (east, vase) = (staff.add_case(case("East")), staff.add_object())
+    for at, name in ["monday", "tuesday", "wednesday", "thursday", "friday", "saturday", "sunday"] {
+      (first, last) = ("{2030 + at}-04-01", "{2030 + at}-04-07")
+      for (path, body, status) in [
+        ("/checks", proposal([vase], (first, last)).finish(), 200),
+        ("/displays", booking(east, [vase], (first, last)), 201),
+      ] {
+        barely_open = with_week(body, week_of(0, 0)).replace("{name}\":0.00", "{name}\":0.01")
+        expect staff.curator.post(path, barely_open).status() == status
+      }
+    }
+  })
+}
+
+test "an earlier build's display with no open hours still works, and its entry can be voided" {
+  inserts: List<Sql> = [
+    "insert into object values (1, 'A.1', 'Shawl')",
+    "insert into assessment values (1, 45, 55, 15000, array[]::text[], array[]::text[], 1)",
+    "insert into display_case values (1, 'East', 30, 70, 4, 30, 300, array[]::text[], true)",
+    """
+      with booked as (
+        insert into display values (1, '', 1, '2041-03-01', '2041-05-31', 0, 0, 0, 0, 0, 0, 0, 45, 55, 50, 1)),
+      member as (insert into display_object values (1, 1, '2041-03-01', '2041-05-31'))
+      insert into exposure values (1, 1, 2041, 0, '', 1, 1)
+      """,
+    "insert into exposure values (2, 1, 2041, 12000, 'loan', 1, null)",
+  ]
+
+  test_db.run(main, database.Migrations.steps[..20], inserts: inserts, () => {
+    staff = open_museum()
+    shown = staff.curator.get("/displays/1")
+    expect shown.json_at("open_hours") == json.encode(week_of(0, 0))
+    expect staff.curator.get("/displays").json_at("items.0") == shown.body
+    expect close(staff.curator, 1, "2041-04-30").status() == 204
+    expect staff.curator.get("/displays/1").text_at("last_day") == "2041-04-30"
+    expect staff.curator.delete("/displays/1").status() == 204
+
+    expect staff.light_used(1, 2041) == "12000.00"
+    expect void(staff.conservator, 2) == 204 and staff.light_used(1, 2041) == "0.00"
+    listed = staff.entries(1)
+    expect listed.int_at("items.size") == 1 and listed.json_at("items.0.lux_hours") == "12000.00"
+    expect listed.int_at("items.0.voided_by") == 3
+  })
+}
+
 // ## Any two writes at once
 type Write =
   | book
@@ -1080,7 +1153,8 @@ const day_zero = Date { year: 2027, month: 12, day: 20 }
 
 fn numbered(number: Int) -> Date { day_zero.plus_days(number) else panic("that isn't a date") }
 
-// Books a display, closes it on each of `closings` in turn, and cancels it.
+// Books a display, closes it on each of `closings` in turn, and cancels it. A week with no open
+// hours is refused instead.
 fn Staff.expect_exact_light(
   self,
   case_id: Int,
@@ -1092,7 +1166,14 @@ fn Staff.expect_exact_light(
   closings: [Int],
 ) {
   body = with_week(booking(case_id, ids, ("{numbered(first)}", "{numbered(last)}"), lux), week)
-  display = @curator.post("/displays", body).int_at("id")
+  reply = @curator.post("/displays", body)
+  if week == week_of(0, 0) {
+    expect reply.text_at("code") == "no_open_hours"
+    expect test_db.rows("select id from display").is_empty()
+    return
+  }
+
+  display = reply.int_at("id")
   @expect_charged(ids, week, lux, first, last)
   for closing in closings {
     expect close(@curator, display, "{numbered(closing)}").status() == 204
@@ -1125,7 +1206,7 @@ fn Staff.expect_charged(self, ids: [Int], week: Week, lux: Lux, first: Int, last
 
 type Days = Int where 0 <= it <= 400
 
-test "any display is accepted and charged exactly, before and after it's closed" (
+test "any display with open hours is accepted and charged exactly, before and after it's closed" (
   week: Week,
   lux: Lux,
   first: Days,

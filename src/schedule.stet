@@ -1,4 +1,5 @@
 // When an exhibition is open, and so for how long its lights are on in each calendar year.
+import error
 import json { Json }
 import sql { Row }
 import time { Date, Year }
@@ -39,6 +40,28 @@ pub fn Week.hours_on(self, day: Date) -> DailyHours {
   claim result == hours_given(self, day)
 
   [@monday, @tuesday, @wednesday, @thursday, @friday, @saturday, @sunday][day.weekday() - 1]
+}
+
+pub spec fn has_open_day(week: Week) -> Bool {
+  week.monday > 0
+    or week.tuesday > 0
+    or week.wednesday > 0
+    or week.thursday > 0
+    or week.friday > 0
+    or week.saturday > 0
+    or week.sunday > 0
+}
+
+// Fails with 400 if every day is 0, which is a form that wasn't filled in. This isn't a rule of the
+// type, since a display that's already stored may have such a week.
+pub fn Week.require_open_hours(self) {
+  claim succeeds == has_open_day(self)
+
+  days = [@monday, @tuesday, @wednesday, @thursday, @friday, @saturday, @sunday]
+  if days.all(hours => hours == 0) {
+    refusal = error.bad_request("can't be 0 on every day", code: "no_open_hours")
+    fail error.with_field(refusal, "open_hours")
+  }
 }
 
 // The exhibition is open on its first day and on its last.
