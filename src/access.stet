@@ -74,10 +74,18 @@ fn account_id(caller: SignedIn<Text>) -> Int {
 
 // ## Tables
 pub type Accounts {}
+Accounts is tables.Shared { name = "account" }
 
-Accounts is tables.OfMember {
-  name = "account"
-  member_column = "id"
+// This is all that may be read of an account. It leaves out the token's hash.
+pub data Account { id: Int, name: Text, role: Role, can_sign_in: Bool }
+pub Account is Json
+pub Account is Row
+
+pub fn accounts() -> sql.Rows<Account> {
+  """
+    select id, name, role, (id = {first_admin_id} or token_hash is not null) as can_sign_in
+    from {Accounts.rows()}
+    """
 }
 
 pub fn accounts_for_admin(admin: Staff<Text>) -> sql.Writable<Accounts, sql.Everyone> {

@@ -58,6 +58,27 @@ test "the first admin can't be given a token besides ADMIN_TOKEN" {
   })
 }
 
+test "anyone who is signed in can list the accounts, and see which can sign in" {
+  with_server(() => {
+    ann = hire("Ann", :curator)
+    expect admin().post("/accounts", `{"name":"Con","role":"conservator"}`).status() == 201
+    accounts: List<Text> = [
+      `{"id":1,"name":"admin","role":"admin","can_sign_in":true}`,
+      `{"id":2,"name":"Ann","role":"curator","can_sign_in":true}`,
+      `{"id":3,"name":"Con","role":"conservator","can_sign_in":false}`,
+    ]
+
+    for caller in [ann, admin()] {
+      expect caller.get("/accounts").json_at("items") == "[{accounts.join(",")}]"
+    }
+
+    page = ann.get("/accounts?limit=2")
+    expect page.json_at("items") == "[{accounts[..2].join(",")}]"
+    expect ann.get("/accounts?after={page.text_at("next")}").json_at("items") == "[{accounts[2]}]"
+    expect anonymous().get("/accounts").status() == 401
+  })
+}
+
 // ## Objects
 fn register(client: TestClient, number: Str) -> Reply {
   body = json.object().text("accession_number", number).text("title", "Object {number}")
@@ -1488,7 +1509,17 @@ fn set_up_staff(name: Str) -> Customer {
   Staff { curator, conservator } = staff
   Customer {
     people: [admin(), manager, conservator, curator],
-    refused: [(conservator, "/accounts/*"), (curator, "/accounts/*")],
+    refused: [
+      (conservator, "POST PUT PATCH DELETE /accounts/*"),
+      (curator, "POST PUT PATCH DELETE /accounts/*"),
+    ],
+    never_sees: [
+      ([admin(), manager, conservator, curator], "select encode(token_hash, 'hex') from account"),
+      (
+        [admin(), manager, conservator, curator],
+        "select encode(token_hash, 'base64') from account",
+      ),
+    ],
     never_changes: [
       ([admin(), manager, curator], "select * from assessment"),
       ([admin(), manager, curator], "select * from display_case"),
