@@ -69,6 +69,7 @@ isn't done twice, unless it asks for a token.
 | `POST /accounts` | admin | Adds a `curator`, a `conservator` or an `admin` |
 | `GET /accounts` | anyone | Gives each account's `id`, `name`, `role` and `can_sign_in` |
 | `POST /accounts/:id/token` | admin | Issues a token, and ends the account's last one. Account 1 gets 409, since its token is `ADMIN_TOKEN` |
+| `DELETE /accounts/:id/token` | admin | Ends the account's token, if it has one. Account 1 gets 409 |
 | `POST /materials` | conservator | Adds a name that assessments and cases may use |
 | `POST /objects` | anyone | Registers an object |
 | `PUT`, `DELETE /objects/:id/assessment` | conservator | Records or withdraws its assessment |

@@ -1,4 +1,4 @@
-// An admin adds accounts, and hands out their tokens. Anyone who is signed in can list them.
+// An admin adds accounts, and hands out and ends their tokens. Anyone signed in can list them.
 import error
 import json { Json }
 import sql { Row }
@@ -16,6 +16,7 @@ pub fn add_routes(edit router: http.Router<Text>) {
 
   // A token is never stored, so a retry can't be sent the same one. It gets a new one.
   router.change("POST /accounts/:id/token", replace_token, key: :ignored)
+  router.change("DELETE /accounts/:id/token", end_token)
 }
 
 type Name = Text where 1 <= it.char_count() <= 100
@@ -36,16 +37,25 @@ fn list_accounts(_: SignedIn<Text>, paging: owned.Wanted<100>) -> Page<Account> 
 
 // The account's last token stops working. `must_change` fails with 404 if no row matches.
 fn replace_token(admin: Staff<Text>, edit tx: Tx, id: Int) -> http.Response {
+  refuse_first_admin(id)
+  token = auth.new_token()
+  tx.must_change(
+    "update {access.accounts_for_admin(admin)} set token_hash = {token.hash} where id = {id}"
+  )
+  http.json_with_token(201, "token", token)
+}
+
+// The account stays, since its records name it.
+fn end_token(admin: Staff<Text>, edit tx: Tx, id: Int) {
+  refuse_first_admin(id)
+  tx.must_change("update {access.accounts_for_admin(admin)} set token_hash = null where id = {id}")
+}
+
+fn refuse_first_admin(id: Int) {
   if id == access.first_admin_id {
     fail error.conflict(
       "Change ADMIN_TOKEN to replace that account's token.",
       code: "token_is_a_setting",
     )
   }
-
-  token = auth.new_token()
-  tx.must_change(
-    "update {access.accounts_for_admin(admin)} set token_hash = {token.hash} where id = {id}"
-  )
-  http.json_with_token(201, "token", token)
 }

@@ -79,6 +79,42 @@ test "anyone who is signed in can list the accounts, and see which can sign in" 
   })
 }
 
+test "an admin ends a token for good, and a new one lets the account in again" {
+  with_server(() => {
+    ann = hire("Ann", :curator)
+    expect admin().post("/accounts", `{"name":"Con","role":"conservator"}`).status() == 201
+    expect ann.delete("/accounts/3/token").status() == 403
+
+    for _ in 0..2 { expect admin().delete("/accounts/2/token").status() == 204 }
+    expect ann.get("/accounts").status() == 401
+    expect admin().get("/accounts").json_at("items.1")
+      == `{"id":2,"name":"Ann","role":"curator","can_sign_in":false}`
+
+    refused = admin().delete("/accounts/1/token")
+    expect refused.status() == 409 and refused.text_at("code") == "token_is_a_setting"
+    expect admin().delete("/accounts/99/token").status() == 404
+
+    again = with_token("Ann again", admin().post("/accounts/2/token", "").text_at("token"))
+    expect again.get("/accounts").json_at("items.1.can_sign_in") == "true"
+    expect ann.get("/accounts").status() == 401
+  })
+}
+
+test "ending a token shuts out that account alone, and all that it recorded stands" {
+  with_server(() => {
+    staff = open_museum()
+    (east, print) = (staff.add_case(case("East")), staff.add_object())
+    conservator = staff.conservator.with_header("idempotency-key", "k")
+    expect expose(conservator, print, 2027, 1_000).status() == 201
+    expect admin().delete("/accounts/3/token").status() == 204
+
+    // It isn't even sent the reply to a write that it has already made.
+    expect expose(conservator, print, 2027, 1_000).status() == 401
+    expect staff.curator.get("/objects/{print}/assessment").int_at("assessed_by") == 3
+    expect staff.book(east, [print]).status() == 201 and staff.light_used(print) == "6000.00"
+  })
+}
+
 // ## Objects
 fn register(client: TestClient, number: Str) -> Reply {
   body = json.object().text("accession_number", number).text("title", "Object {number}")
@@ -1501,7 +1537,11 @@ fn set_up_staff(name: Str) -> Customer {
   _ = staff.book(east, [spare], may)
   _ = close(staff.curator, staff.book(east, [print]).int_at("id"), "2027-04-09")
 
-  // Nobody uses the trainee's token, so the tests can replace it.
+  // This booking is cancelled, so the tests can send it again.
+  in_june = staff.book(east, [spare], ("2027-06-01", "2027-06-10")).int_at("id")
+  _ = staff.curator.delete("/displays/{in_june}")
+
+  // Nobody uses the trainee's token, so the tests can replace it or end it.
   manager = hire("{name} admin", :admin)
   trainee = json.object().text("name", "{name} trainee").text("role", "curator").finish()
   _ = manager.post("/accounts/{manager.post("/accounts", trainee).int_at("id")}/token", "")
