@@ -7,6 +7,7 @@ import json { Json }
 import keys
 import sql { Row }
 import server/auth
+import server/db { Tx }
 import server/http { SignedIn, Staff }
 import server/row_ids { Id }
 import server/tables
@@ -22,25 +23,41 @@ pub Role is Row
 // The first migration adds this account.
 pub const first_admin_id = 1
 
+// Who sent a request, and with which token. The first admin's token is a setting, and has no hash
+// here. Every other is stored, as its hash.
+pub type User { account_id: Int, token_hash: [u8; 32]? }
+
+fn User.name(self) -> Text { "{@account_id}" }
+
 data TokenOwner is Row { id: Int, role: Role }
 
-// The first admin's token is a setting. Every other is stored, as its hash.
-pub fn sign_in(request: http.SignInRequest, admin_token: keys.Key) -> auth.SignIn<Text> {
+pub fn sign_in(request: http.SignInRequest, admin_token: keys.Key) -> auth.SignIn<User> {
   proof = auth.verify_key("ADMIN_TOKEN", request.bearer(), admin_token) catch e {
     return auth.key_unavailable(e)
   }
 
   if proof is not none {
-    return auth.by_proof_lookup(proof, _ => :found("{first_admin_id}", Int(Role.admin)))
+    admin = User { account_id: first_admin_id, token_hash: none }
+    return auth.by_proof_lookup_with_id(proof, _ => :found(admin, Int(Role.admin)), User.name)
   }
 
-  auth.by_hash(request.bearer(), hash => {
+  auth.by_hash_with_id(request.bearer(), hash => {
     owner = Accounts.whole().find_by_token<TokenOwner>("token_hash", hash) else return :unknown
-    :found("{owner.id}", Int(owner.role))
-  })
+    :found(User { account_id: owner.id, token_hash: hash }, Int(owner.role))
+  }, User.name)
 }
 
-fn require_role(caller: SignedIn<Text>, role: Role) {
+// A request is signed in before its body has arrived, so each writer below is looked up again in
+// the write's own transaction. Otherwise an admin whose token had just been ended could finish a
+// request for a new one.
+fn require_live_token(edit tx: Tx, user: User) {
+  hash = user.token_hash else return
+  if tx.one<Int>("select id from {Accounts.rows()} where token_hash = {hash}") is none {
+    fail error.new(401, "That token has been ended.")
+  }
+}
+
+fn require_role(caller: SignedIn<User>, role: Role) {
   claim succeeds == (caller.role == Int(role))
 
   if caller.role != Int(role) { fail error.forbidden("Only a {role} may do that.") }
@@ -48,28 +65,49 @@ fn require_role(caller: SignedIn<Text>, role: Role) {
 
 pub check Conservator { pub account_id: Int }
 
-pub Conservator is verbs.Caller<Text> {
+pub Conservator is verbs.Caller<User> {
   checks = ["conservator"]
 
-  fn admit(take by: SignedIn<Text>, _: (), edit _tx: verbs.NoDatabase) -> Conservator {
+  fn admit(take by: SignedIn<User>, _: (), edit tx: Tx) -> Conservator {
     require_role(by, :conservator)
-    Conservator { account_id: account_id(by) }
+    require_live_token(edit tx, by.id)
+    Conservator { account_id: by.id.account_id }
   }
 }
 
 pub check Curator { pub account_id: Int }
 
-pub Curator is verbs.Caller<Text> {
+pub Curator is verbs.Caller<User> {
   checks = ["curator"]
 
-  fn admit(take by: SignedIn<Text>, _: (), edit _tx: verbs.NoDatabase) -> Curator {
+  fn admit(take by: SignedIn<User>, _: (), edit tx: Tx) -> Curator {
     require_role(by, :curator)
-    Curator { account_id: account_id(by) }
+    require_live_token(edit tx, by.id)
+    Curator { account_id: by.id.account_id }
   }
 }
 
-fn account_id(caller: SignedIn<Text>) -> Int {
-  caller.id.to_int() else panic("sign_in names each caller by their account's number")
+pub check Admin {}
+
+pub Admin is verbs.Caller<User> {
+  checks = ["admin"]
+
+  fn admit(take by: Staff<User>, _: (), edit tx: Tx) -> Admin {
+    require_live_token(edit tx, by.id)
+    Admin {}
+  }
+}
+
+// This is for a write that any role may make.
+pub check Colleague {}
+
+pub Colleague is verbs.Caller<User> {
+  checks = ["colleague"]
+
+  fn admit(take by: SignedIn<User>, _: (), edit tx: Tx) -> Colleague {
+    require_live_token(edit tx, by.id)
+    Colleague {}
+  }
 }
 
 // ## Tables
@@ -88,9 +126,7 @@ pub fn accounts() -> sql.Rows<Account> {
     """
 }
 
-pub fn accounts_for_admin(admin: Staff<Text>) -> sql.Writable<Accounts, sql.Everyone> {
-  Accounts.whole().for_staff(admin)
-}
+pub fn accounts_for_admin(_: Admin) -> sql.Writable<Accounts, sql.Everyone> { Accounts.rows() }
 
 pub type Objects {}
 Objects is tables.Shared { name = "object" }
@@ -104,7 +140,7 @@ pub Objects is row_ids.Table {
 
 pub fn objects() -> sql.Rows<Objects> { Objects.rows().read_only() }
 
-pub fn objects_to_add(_: SignedIn<Text>) -> sql.Writable<Objects, sql.Everyone> { Objects.rows() }
+pub fn objects_to_add(_: Colleague) -> sql.Writable<Objects, sql.Everyone> { Objects.rows() }
 
 pub type MaterialNames {}
 MaterialNames is tables.Shared { name = "material" }

@@ -6,12 +6,12 @@ import sql { Row }
 import server/db { Tx }
 import server/http { SignedIn }
 import server/verbs { Verbs }
-import ./access { Conservator }
+import ./access { Conservator, User }
 import ./conditions { Assessment }
 import ./materials
 import ./objects
 
-pub fn add_routes(edit router: http.Router<Text>) {
+pub fn add_routes(edit router: http.Router<User>) {
   router.change("PUT /objects/:id/assessment", assess)
   router.read("GET /objects/:id/assessment", show_assessment)
   router.change("DELETE /objects/:id/assessment", withdraw)
@@ -35,7 +35,7 @@ data OnRecord is Json, Row {
   assessed_at: Moment,
 }
 
-fn show_assessment(_: SignedIn<Text>, id: Int) -> OnRecord {
+fn show_assessment(_: SignedIn<User>, id: Int) -> OnRecord {
   error.found(db.one<OnRecord>("select * from {access.assessments()} where object_id = {id}"))
 }
 

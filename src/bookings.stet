@@ -9,7 +9,7 @@ import server/db { Tx }
 import server/http
 import server/row
 import server/verbs { Verbs }
-import ./access { Curator }
+import ./access { Curator, User }
 import ./calendar
 import ./charges { Charge }
 import ./clearance { Objection }
@@ -17,7 +17,7 @@ import ./records { ObjectIds }
 import ./safety { Case, Exhibit, Settings }
 import ./schedule { Schedule, has_open_day }
 
-pub fn add_routes(edit router: http.Router<Text>) { router.change("POST /displays", book) }
+pub fn add_routes(edit router: http.Router<User>) { router.change("POST /displays", book) }
 
 type Title = Text where 1 <= it.char_count() <= 200
 

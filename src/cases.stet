@@ -8,12 +8,12 @@ import server/http { Created, SignedIn }
 import server/owned
 import server/row
 import server/verbs { Verbs }
-import ./access { Conservator }
+import ./access { Conservator, User }
 import ./conditions { Capability, Humidity, Lighting, Materials, Percent }
 import ./materials
 import ./names { PlainName }
 
-pub fn add_routes(edit router: http.Router<Text>) {
+pub fn add_routes(edit router: http.Router<User>) {
   router.change("POST /cases", add_case)
   router.change("PUT /cases/:id", replace_case)
   router.read("GET /cases", list_cases)
@@ -48,10 +48,10 @@ fn replace_case(conservator: Conservator, edit tx: Tx, id: Int, description: Des
   tx.save(cases, before, Listed { id, name: description.name, capability: description.capability })
 }
 
-fn list_cases(_: SignedIn<Text>, paging: owned.Wanted<100>) -> Page<Listed> {
+fn list_cases(_: SignedIn<User>, paging: owned.Wanted<100>) -> Page<Listed> {
   db.page<Listed>(access.cases(), "id", paging.page())
 }
 
-fn show_case(_: SignedIn<Text>, id: Int) -> Listed {
+fn show_case(_: SignedIn<User>, id: Int) -> Listed {
   error.found(db.find<Listed>(access.cases(), id))
 }

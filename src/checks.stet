@@ -4,16 +4,17 @@ import json { Json }
 import server/db
 import server/http { SignedIn }
 import server/verbs { Verbs }
+import ./access { User }
 import ./advice { Advice }
 import ./records { ObjectIds }
 import ./schedule { Schedule }
 
-pub fn add_routes(edit router: http.Router<Text>) { router.read("POST /checks", check_group) }
+pub fn add_routes(edit router: http.Router<User>) { router.read("POST /checks", check_group) }
 
 data Proposal is Json { object_ids: ObjectIds, schedule: format.Flat<Schedule> }
 
 // The comparison runs after the snapshot has ended, so that a large one doesn't hold a connection.
-fn check_group(_: SignedIn<Text>, request: http.Request, proposal: Proposal) -> Advice {
+fn check_group(_: SignedIn<User>, request: http.Request, proposal: Proposal) -> Advice {
   schedule = proposal.schedule.value
   schedule.open_hours.require_open_hours()
 

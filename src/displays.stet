@@ -9,14 +9,14 @@ import server/db { Page, Tx }
 import server/http { SignedIn }
 import server/owned
 import server/verbs { Verbs }
-import ./access
+import ./access { User }
 import ./calendar
 import ./clearance { Objection }
 import ./records { ObjectIds }
 import ./safety { Settings }
 import ./schedule { Schedule }
 
-pub fn add_routes(edit router: http.Router<Text>) {
+pub fn add_routes(edit router: http.Router<User>) {
   router.query("GET /displays", list_displays)
   router.query("GET /displays/:id", show_display)
 }
@@ -61,7 +61,7 @@ fn review(edit tx: Tx, display: Display) -> Reviewed {
   }
 }
 
-fn show_display(_: SignedIn<Text>, edit tx: Tx, id: Int) -> Reviewed {
+fn show_display(_: SignedIn<User>, edit tx: Tx, id: Int) -> Reviewed {
   display = find(edit tx, id)
   review(edit tx, display)
 }
@@ -70,7 +70,7 @@ fn show_display(_: SignedIn<Text>, edit tx: Tx, id: Int) -> Reviewed {
 data Filter is http.Query { object_id: Int? = none, case_id: Int? = none, since: Date? = none }
 
 fn list_displays(
-  _: SignedIn<Text>,
+  _: SignedIn<User>,
   edit tx: Tx,
   filter: Filter,
   paging: owned.Wanted<20>,

@@ -5,12 +5,12 @@ import time { Date }
 import server/db { Tx }
 import server/http
 import server/verbs { Verbs }
-import ./access { Curator }
+import ./access { Curator, User }
 import ./calendar
 import ./conditions { LuxHours }
 import ./displays
 
-pub fn add_routes(edit router: http.Router<Text>) {
+pub fn add_routes(edit router: http.Router<User>) {
   router.change("DELETE /displays/:id", cancel)
   router.change("POST /displays/:id/close", close_early)
 }

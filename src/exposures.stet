@@ -8,11 +8,11 @@ import server/http { Created, SignedIn }
 import server/owned
 import server/row
 import server/verbs { Verbs }
-import ./access { Conservator }
+import ./access { Conservator, User }
 import ./conditions { Dose, LuxHours }
 import ./objects
 
-pub fn add_routes(edit router: http.Router<Text>) {
+pub fn add_routes(edit router: http.Router<User>) {
   router.change("POST /objects/:id/exposures", add_exposure)
   router.query("GET /objects/:id/exposures", list_exposures)
   router.change("DELETE /exposures/:id", void_exposure)
@@ -51,7 +51,7 @@ data Exposure is Json, Row {
 }
 
 fn list_exposures(
-  _: SignedIn<Text>,
+  _: SignedIn<User>,
   edit tx: Tx,
   id: Int,
   paging: owned.Wanted<100>,
@@ -71,7 +71,7 @@ fn void_exposure(conservator: Conservator, edit tx: Tx, id: Int) {
 // An object with no assessment has no allowance. If it has had too much, `left` is negative.
 data Balance is Json { year: Year, used: LuxHours, allowance: LuxHours?, left: LuxHours? }
 
-fn show_balance(_: SignedIn<Text>, edit tx: Tx, id: Int, year: Year) -> Balance {
+fn show_balance(_: SignedIn<User>, edit tx: Tx, id: Int, year: Year) -> Balance {
   objects.require_registered(edit tx, id)
   used = row.required(tx.one<LuxHours>("""
     select coalesce(sum(lux_hours), 0) from {access.exposures()}

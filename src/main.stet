@@ -9,7 +9,7 @@ import system
 import server/config
 import server/db { Db, Tx }
 import server/http
-import ./access { Role }
+import ./access { Role, User }
 import ./accounts
 import ./calendar
 import ./database
@@ -64,7 +64,7 @@ claim never uses bookings.enter_charges except [bookings.save]
 claim never uses access.exposures_with_void except [access.exposures, exposures.list_exposures]
 
 // ## The server
-fn add_routes(edit router: http.Router<Text>) {
+fn add_routes(edit router: http.Router<User>) {
   accounts.add_routes(edit router)
   materials.add_routes(edit router)
   objects.add_routes(edit router)

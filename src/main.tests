@@ -115,6 +115,40 @@ test "ending a token shuts out that account alone, and all that it recorded stan
   })
 }
 
+test "a write that's still arriving when its token is ended isn't done" {
+  (role, path, body) = each(
+    (Role.admin, "/accounts/4/token", `{"padding":true}`),
+    (Role.admin, "/accounts", `{"name":"accomplice","role":"admin"}`),
+    (Role.curator, "/objects", `{"accession_number":"B.1","title":"Bowl"}`),
+    (Role.curator, "/displays", booking(1, [1])),
+    (Role.conservator, "/objects/1/exposures", `{"year":2027,"lux_hours":1}`),
+  )
+  is_replaced = each(false, true)
+  with_server(() => {
+    staff = open_museum()
+    expect staff.add_case(case("East")) == 1 and staff.add_object() == 1
+    slow = hire("eve", role).with_slow_body(1s)
+    statuses = tasks.map_index(2, at => {
+      if at == 0 { return slow.post(path, body).status() }
+      wait(500ms)
+      admin().call(if is_replaced { "POST" } else { "DELETE" }, "/accounts/4/token", "").status()
+    })
+
+    expect statuses == [401, if is_replaced { 201 } else { 204 }]
+  })
+}
+
+test "when two admins end each other's tokens at once, one of them stays in" {
+  with_server(() => {
+    admins = [hire("ada", :admin), hire("bea", :admin)]  // accounts 2 and 3
+    statuses = tasks.map_index(2, at => admins[at].delete("/accounts/{3 - at}/token").status())
+    expect statuses.sorted() == [204, 401]
+    for at, caller in admins {
+      expect caller.get("/accounts").status() == if statuses[at] == 204 { 200 } else { 401 }
+    }
+  })
+}
+
 // ## Objects
 fn register(client: TestClient, number: Str) -> Reply {
   body = json.object().text("accession_number", number).text("title", "Object {number}")

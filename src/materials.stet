@@ -8,18 +8,18 @@ import server/db { Page, Tx }
 import server/http { SignedIn }
 import server/owned
 import server/verbs { Verbs }
-import ./access { Conservator }
+import ./access { Conservator, User }
 import ./conditions { Material, Materials }
 import ./names { PlainName }
 
-pub fn add_routes(edit router: http.Router<Text>) {
+pub fn add_routes(edit router: http.Router<User>) {
   router.read("GET /materials", list_materials)
   router.change("POST /materials", add_material)
 }
 
 data Listed is Json, Row { name: Material }
 
-fn list_materials(_: SignedIn<Text>, paging: owned.Wanted<1000>) -> Page<Listed> {
+fn list_materials(_: SignedIn<User>, paging: owned.Wanted<1000>) -> Page<Listed> {
   db.page<Listed>(access.materials(), "name", paging.page())
 }
 

@@ -8,10 +8,10 @@ import server/http { Created, SignedIn }
 import server/owned
 import server/row_ids { Id }
 import server/verbs { Verbs }
-import ./access { Objects }
+import ./access { Colleague, Objects, User }
 import ./names { PlainName }
 
-pub fn add_routes(edit router: http.Router<Text>) {
+pub fn add_routes(edit router: http.Router<User>) {
   router.change("POST /objects", add_object)
   router.read("GET /objects", list_objects)
   router.read("GET /objects/:id", show_object)
@@ -24,7 +24,7 @@ data NewObject is Json { accession_number: AccessionNumber, title: Title }
 data Object is Json, Row { id: Id<Objects>, accession_number: Text, title: Text }
 
 // An object that was registered twice would have two allowances, so its number has to be new.
-fn add_object(caller: SignedIn<Text>, edit tx: Tx, new: NewObject) -> Created<Object> {
+fn add_object(caller: Colleague, edit tx: Tx, new: NewObject) -> Created<Object> {
   added = tx.execute_one<Object>("""
     insert into {access.objects_to_add(caller)} (accession_number, number_key, title)
     values ({new.accession_number}, {unicode.name_key(new.accession_number)}, {new.title})
@@ -35,7 +35,7 @@ fn add_object(caller: SignedIn<Text>, edit tx: Tx, new: NewObject) -> Created<Ob
 
 data Filter is http.Query { is_assessed: Bool? = none }
 
-fn list_objects(_: SignedIn<Text>, filter: Filter, paging: owned.Wanted<100>) -> Page<Object> {
+fn list_objects(_: SignedIn<User>, filter: Filter, paging: owned.Wanted<100>) -> Page<Object> {
   var rows = access.objects()
   if filter.is_assessed is some(is_assessed) {
     rows = rows.where("""
@@ -47,7 +47,7 @@ fn list_objects(_: SignedIn<Text>, filter: Filter, paging: owned.Wanted<100>) ->
   db.page<Object>(rows, "id", paging.page())
 }
 
-fn show_object(_: SignedIn<Text>, id: Int) -> Object {
+fn show_object(_: SignedIn<User>, id: Int) -> Object {
   error.found(db.find<Object>(access.objects(), id))
 }
 
