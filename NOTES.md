@@ -25,8 +25,8 @@ None.
   conservator despite rule 3. The record then names that conservator.
 - An admin shuts an account out by ending its token. The account stays listed, all that it recorded
   stands, and a new token lets it in again. Account 1 can't be shut out.
-- A write that's still arriving when its token is ended or replaced gets 401. A read or a check that
-  was signed in just before may still be answered, and a write that's already being saved finishes.
+- A write that's still arriving when its token is ended or replaced is refused. One that's already
+  being saved may finish, and a read or a check that was signed in just before may be answered.
 - A year is a calendar year. A display that runs over New Year has to fit each year's allowance by
   itself, and displays that are booked for later in a year count too.
 - A conservator's change is always accepted. A display that it makes unsafe stays booked, but reads

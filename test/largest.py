@@ -35,6 +35,15 @@ def timed(name, *args):
     return reply
 
 
+def every_page(token, path):
+    page = timed(f"a full page of {path}", token, "GET", path)
+    items = page["items"]
+    while "next" in page:
+        page = call(token, "GET", f"{path}?after={page['next']}")
+        items += page["items"]
+    return items
+
+
 def wait_for_server():
     for _ in range(600):
         try:
@@ -127,6 +136,32 @@ def run():
     assert [shown["is_cleared"] for shown in page["items"]] == [True] * 20
     timed("closing one", curator, "POST", f"/displays/{display}/close", {"last_day": "3000-01-02"})
     assert call(curator, "GET", f"/objects/{objects[0]}/light/3000")["used"] == 1_000
+    timed("cancelling one", curator, "DELETE", f"/displays/{display + 1}")
+
+    # A thousand of the largest entries are made, and all but the last are voided, twelve at a time.
+    entries = f"/objects/{objects[1]}/exposures"
+    loan = {"year": 2800, "lux_hours": 1_000_000_000, "note": "é" * 500}
+    loans = [call(conservator, "POST", entries, loan)["id"] for _ in range(1000)]
+    with ThreadPoolExecutor(12) as pool:
+        list(pool.map(lambda entry: call(conservator, "DELETE", f"/exposures/{entry}"), loans[:-1]))
+    listed = [entry for entry in every_page(curator, entries) if "display_id" not in entry]
+    assert [(entry["id"], "voided_by" in entry) for entry in listed] == [(n, n != loans[-1]) for n in loans]
+    assert call(curator, "GET", f"/objects/{objects[1]}/light/2800")["used"] == 1_000_000_000
+
+    # A second admin adds 250 accounts and gives each a token, and every other one is then shut out.
+    deputy = hire("admin")
+
+    def add_account(_):
+        account = call(deputy, "POST", "/accounts", {"name": "é" * 100, "role": "curator"})["id"]
+        call(deputy, "POST", f"/accounts/{account}/token")
+        if account % 2:
+            call(deputy, "DELETE", f"/accounts/{account}/token")
+        return account
+
+    with ThreadPoolExecutor(12) as pool:
+        added = sorted(pool.map(add_account, range(250)))
+    listed = every_page(curator, "/accounts")[4:]
+    assert [(account["id"], account["can_sign_in"]) for account in listed] == [(n, n % 2 == 0) for n in added]
 
     # Twelve bookings of 5,000 lux-hours each arrive at once, and there's room for three.
     assess(objects[:1], inert, harmful, yearly_lux_hours=15_000)
