@@ -5,7 +5,7 @@ can tolerate: a humidity range, a yearly allowance of light, and materials to ke
 curator proposes a group and some dates, and gets the cases that suit it with their settings, or the
 objects that have to be separated. Booking a display takes its light from each object's allowance.
 
-NOTES.md has the open questions, and the rules that the spec leaves to the program.
+NOTES.md has the rules that must always hold, and those that the spec leaves to the program.
 
 ## Running it
 
@@ -18,6 +18,9 @@ database:
 `stet release` builds one to deploy. Its settings are `DATABASE_URL`, `ADMIN_TOKEN`, `HOST`
 (127.0.0.1), `PORT` (8080), `HOSTS` (the names that it answers to) and `TIME_ZONE` (the museum's, as
 in `Europe/Berlin`, or else UTC).
+
+A build from before light could be voided would count void entries. So stop any such copy when you
+upgrade. It won't start again on the upgraded database.
 
 ## An example
 
@@ -99,6 +102,14 @@ code `no_open_hours`. A case can hold any range inside its `humidity` whose ends
   that are `left_out`. It takes the first fit, so a better division may exist.
 - `open_hours`: the hours that were counted in each year.
 
+## Limits on names
+
+An object that's registered twice has two allowances, and the service can't always tell:
+
+- Accession numbers have no format. "T.1", "T 1" and "Т.1" with a Cyrillic Т are three objects.
+- Names that were stored before the present rules on spelling stay as they are, and may get a twin.
+  A stored "T.1" that ends in a no-break space doesn't stop a plain "T.1" from being registered.
+
 ## What's proved, and what's tested
 
 src/safety.stet says what "safe" means. Every object is assessed, and isn't booked elsewhere. The
@@ -113,6 +124,7 @@ These are **proved**, for whatever objects, cases, displays and light were read 
 - A year's open hours are the sum of its days' hours, and each day has those of its weekday.
 - A booking is only saved if it's safe, by records that were read for its dates in the same
   transaction. A display has no objections exactly when it's safe.
+- No booking is saved whose week has no open hours, and the test of a week refuses no other.
 - A booking sends the database a charge for each of its objects in each of its years, and for no
   others. Each is the display's lux times that year's open hours.
 - The separations name every pair of assessed objects whose ranges don't meet, or of which one must
@@ -146,6 +158,12 @@ These are **only tested**:
 
 - Reading the records and bookings from the database, adding up an object's other light, the
   statements that store a booking or end it, and writing the replies.
+- That voiding marks the right entry with its conservator and time, and that the entry stays listed
+  and is left out of `used`, checks, bookings and clearances. Generated steps are compared with a
+  model.
+- That a check refuses a week with no open hours, and that a stored display with one still works.
+- That an ended token is refused, even for a write that was already arriving, and that no reply has
+  a token's hash.
 - That a route applies the rules to the objects, case and dates that it was sent.
 - That an object, a material or a case isn't added again under a name that differs only in spacing
   or unseen characters, and nor is an object or a material in capitals.
@@ -155,4 +173,5 @@ These are **only tested**:
 - Who may do what, including that a conservator can't remove a display's light. A generated test
   tries every route as an admin, a curator and a conservator.
 - Bookings that are retried, and races between bookings, cancellings, closings, light from a loan
-  and a withdrawn assessment.
+  and a withdrawn assessment. So are a voiding that races with a booking or another voiding, and two
+  admins who end each other's tokens.
