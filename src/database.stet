@@ -9,6 +9,9 @@ pub type Migrations {}
 // at the end, and never edit one that has run. For a rule that spans rows, such as a total, add a
 // step from server/db_rules (`stet doc SQL-RULES.checked`).
 pub Migrations is db.Schema {
+  // No statement may name a table, a view or a function of the database's own.
+  plain = some([])
+
   steps = [
     // Another app has another id, so neither starts on the other's database. Only change it if you
     // copy this project to begin a new app.
