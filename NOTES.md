@@ -17,6 +17,12 @@ None.
 9. An object's used light is exactly its displays' light plus its entries that aren't void, wherever
    it's counted.
 10. A token that has been ended never works again, and no list gives away a token or its hash.
+11. A rotation is booked, cancelled or closed whole or not at all, and each of its days always
+    belongs to exactly one turn.
+12. Every turn that's planned or booked keeps every rule of a display, with the light of all the
+    turns counted together.
+13. No turn is planned shorter than it could be, and no alternate is passed over that could have
+    taken the turn.
 
 ## Other rules
 - Everyone who is signed in works for the one museum, and may read all of its objects, cases and
@@ -50,7 +56,14 @@ None.
 - From its first day, a display can't be cancelled, and can't be closed earlier than today. So its
   days until then stay charged, even if the objects were never installed.
 - A display that has lost its clearance keeps its case, its objects and its light until a curator
-  cancels it or closes it.
+  cancels it or closes it. If it's a rotation's turn, that's done to the whole rotation.
+- A rotation's `object_ids` has to be sent, even if it's empty. An unregistered object is refused
+  under the field that names it, which may be `alternates`.
+- A plan gets `too_many_turns` only if an alternate could take a 51st turn. One that has 50 and then
+  a day that none can take is answered with `uncovered_from`.
+- Planning stops at the first day that no alternate can take, even if later days could be covered.
+- Cancelling or closing a turn gets `part_of_rotation` whatever its dates are.
+- A rotation keeps only its turns. Its alternates, `changeover_day` and `min_days` aren't stored.
 - Accession numbers are unique, whatever their case. Materials are named in lower case, with ss for
   ß, σ for ς and no ligatures, and have to be on the museum's list.
 - Accession numbers have no format. So "T.1", "T 1" and "Т.1" with a Cyrillic Т are three objects,
