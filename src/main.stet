@@ -24,6 +24,7 @@ import ./materials
 import ./objects
 import ./charges
 import ./records
+import ./rotation_checks
 
 // ## Rules for every route
 // A booking is cleared on records that its own transaction read for its own dates, with no display
@@ -78,6 +79,7 @@ fn add_routes(edit router: http.Router<User>) {
     checks.add_routes(edit group)
     bookings.add_routes(edit group)
     displays.add_routes(edit group)
+    rotation_checks.add_routes(edit group)
   })
 
   endings.add_routes(edit router)

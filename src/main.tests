@@ -1175,6 +1175,228 @@ test "an earlier build's display with no open hours still works, and its entry c
   })
 }
 
+// ## Planning rotations
+const east_id = 1
+const west_id = 2
+
+// These are the ids that `open_textile_museum` gives its objects.
+const shawl_id = 1
+const veil_id = 2
+const cap_id = 3
+const fan_id = 4
+const bowl_id = 5
+const spoon_id = 6
+const doll_id = 7
+
+fn open_textile_museum() -> Staff {
+  staff = open_museum()
+  for name in ["East", "West"] { _ = staff.add_case(case(name)) }
+  for assessed_as in [
+    assessment((45, 55), 15_000, made_of: ["wool"]),
+    assessment((45, 55), 15_000),
+    assessment((45, 55), 15_000),
+    assessment((45, 55), 20_000),
+    assessment((45, 55)),
+    assessment((45, 55), keep_away_from: ["wool"]),
+  ] {
+    _ = staff.add_object(assessed_as)
+  }
+
+  expect staff.add_unassessed() == doll_id
+  staff
+}
+
+// Each day takes 400 lux-hours.
+fn rotation(
+  staying: List<Int> = [bowl_id],
+  alternates: List<List<Int>> = [[shawl_id], [veil_id], [cap_id]],
+  dates: (Str, Str) = ("2040-03-01", "2040-05-31"),
+  case_id: Int = east_id,
+  week: Week = week_of(8, 8),
+) -> json.Writer {
+  json.object()
+    .put("case_id", case_id)
+    .put("object_ids", staying)
+    .put("alternates", alternates)
+    .text("first_day", dates.0)
+    .text("last_day", dates.1)
+    .put("open_hours", week)
+    .object("humidity", json.object().put("min", 45).put("max", 55))
+    .put("lux", 50)
+}
+
+fn plan(client: TestClient, take body: json.Writer) -> Reply {
+  client.post("/rotation-checks", body.finish())
+}
+
+// Returns each turn's objects and days, without their year.
+fn turns(reply: Reply) -> Text {
+  List
+    .filled_by(reply.int_at("turns.size"), at => {
+      days = ["first_day", "last_day"].map(name => copy reply.text_at("turns.{at}.{name}")[5..])
+      "{reply.json_at("turns.{at}.object_ids")} {days.join(" to ")}"
+    })
+    .join(", ")
+}
+
+// Returns each failed try's alternate, day and objections.
+fn passed_over(reply: Reply) -> List<Text> {
+  List.filled_by(reply.int_at("passed_over.size"), at => {
+    path = "passed_over.{at}"
+    objections = List.filled_by(reply.int_at("{path}.objections.size"), nth => {
+      one = "{path}.objections.{nth}"
+      "{reply.text_at("{one}.reason")} {reply.json_at("{one}.object_ids")}"
+    })
+
+    date = reply.text_at("{path}.day")
+    "{reply.int_at("{path}.alternate")} on {date[5..]}: {objections.join(", ")}"
+  })
+}
+
+test "each alternate takes a turn until its light runs out, and nothing is booked" {
+  with_server(() => {
+    staff = open_textile_museum()
+    for caller in [staff.curator, staff.conservator, admin()] {
+      planned = plan(caller, rotation())
+      expect planned.status() == 200 and not planned.contains("uncovered_from")
+      expect planned.json_at("turns")
+        == `[{"alternate":1,"object_ids":[1,5],"first_day":"2040-03-01","last_day":"2040-04-06"},`
+          + `{"alternate":2,"object_ids":[2,5],"first_day":"2040-04-07","last_day":"2040-05-13"},`
+          + `{"alternate":3,"object_ids":[3,5],"first_day":"2040-05-14","last_day":"2040-05-31"}]`
+      expect passed_over(planned) == [
+        "1 on 04-07: light_allowance_exceeded [1]",
+        "1 on 05-14: light_allowance_exceeded [1]",
+        "2 on 05-14: light_allowance_exceeded [2]",
+      ]
+    }
+
+    short = plan(staff.curator, rotation(alternates: [[shawl_id], [veil_id]]))
+    expect turns(short) == "[1,5] 03-01 to 04-06, [2,5] 04-07 to 05-13"
+    expect short.text_at("uncovered_from") == "2040-05-14"
+
+    expect plan(anonymous(), rotation()).status() == 401
+    expect staff.curator.get("/displays").int_at("items.size") == 0
+    expect staff.light_used(bowl_id, 2040) == "0.00"
+  })
+}
+
+test "objects are only changed on the changeover day" {
+  with_server(() => {
+    expect turns(plan(open_textile_museum().curator, rotation().text("changeover_day", "monday")))
+      == "[1,5] 03-01 to 04-01, [2,5] 04-02 to 05-06, [3,5] 05-07 to 05-31"
+  })
+}
+
+fn over_new_year() -> json.Writer {
+  rotation([], [[shawl_id], [veil_id]], ("2040-11-01", "2041-02-28"))
+}
+
+test "an alternate returns with a new year's allowance" {
+  with_server(() => {
+    expect turns(plan(open_textile_museum().curator, over_new_year()))
+      == "[1] 11-01 to 12-07, [2] 12-08 to 02-06, [1] 02-07 to 02-28"
+  })
+}
+
+test "a plan works around an object's other booking, unless the turn would be too short" {
+  with_server(() => {
+    staff = open_textile_museum()
+    in_west = with_week(booking(west_id, [veil_id], ("2040-04-20", "2040-04-22")), week_of(8, 8))
+    expect staff.curator.post("/displays", in_west).status() == 201
+    expect turns(plan(staff.curator, rotation()))
+      == "[1,5] 03-01 to 04-06, [2,5] 04-07 to 04-19, [3,5] 04-20 to 05-26, [2,5] 05-27 to 05-31"
+
+    longer = plan(staff.curator, rotation().put("min_days", 14))
+    expect passed_over(longer).has("2 on 04-07: object_booked [2]")
+    expect turns(longer) == "[1,5] 03-01 to 04-06, [3,5] 04-07 to 05-13, [2,5] 05-14 to 05-31"
+  })
+}
+
+test "a plan stops at a booking of its case or of a staying object, even on its first or last day" {
+  (case_id, object_id, objection) =
+    each((east_id, fan_id, "case_booked []"), (west_id, bowl_id, "object_booked [5]"))
+  (taken, expected) = each(
+    ("03-01", ""),
+    ("03-11", "[1,5] 03-01 to 03-10"),
+    ("05-31", "[1,5] 03-01 to 04-06, [2,5] 04-07 to 05-13, [3,5] 05-14 to 05-30"),
+  )
+  with_server(() => {
+    staff = open_textile_museum()
+    expect staff.book(case_id, [object_id], ("2040-{taken}", "2040-{taken}")).status() == 201
+    planned = plan(staff.curator, rotation())
+    expect turns(planned) == expected and planned.text_at("uncovered_from") == "2040-{taken}"
+    expect passed_over(planned).last() == "3 on {taken}: {objection}"
+  })
+}
+
+test "an alternate is passed over for any objection, including one about an object that stays" {
+  with_server(() => {
+    curator = open_textile_museum().curator
+    with_doll = plan(curator, rotation([], [[doll_id], [cap_id, shawl_id], [spoon_id]]))
+    expect turns(with_doll) == "[1,3] 03-01 to 04-06, [6] 04-07 to 05-31"
+    expect passed_over(with_doll) == [
+      "1 on 03-01: not_assessed [7]",
+      "1 on 04-07: not_assessed [7]",
+      "2 on 04-07: light_allowance_exceeded [1,3]",
+    ]
+
+    with_spoon = plan(curator, rotation([spoon_id]))
+    expect turns(with_spoon) == "[2,6] 03-01 to 04-06, [3,6] 04-07 to 05-13"
+    expect with_spoon.text_at("uncovered_from") == "2040-05-14"
+    expect passed_over(with_spoon).filter(tried => tried.starts_with("1 "))
+      == ["03-01", "04-07", "05-14"].map(date => "1 on {date}: harmed_by_another_object [6]")
+
+    with_fan = plan(curator, rotation([fan_id]))
+    expect turns(with_fan) == "[1,4] 03-01 to 04-06, [2,4] 04-07 to 04-19"
+    expect with_fan.text_at("uncovered_from") == "2040-04-20"
+    expect passed_over(with_fan)[1..] == [
+      "1 on 04-20: light_allowance_exceeded [1,4]",
+      "2 on 04-20: light_allowance_exceeded [4]",
+      "3 on 04-20: light_allowance_exceeded [4]",
+    ]
+  })
+}
+
+test "a rotation that makes no sense is refused" {
+  with_server(() => {
+    staff = open_textile_museum()
+    refusals: List<(json.Writer, Str)> = [
+      (rotation(alternates: [[shawl_id], [veil_id, bowl_id]]), "named twice"),
+      (rotation(alternates: [[veil_id], [shawl_id, veil_id]]), "named twice"),
+      (rotation(alternates: [[veil_id, veil_id]]), "alternates"),
+      (rotation([bowl_id, bowl_id]), "object_ids"),
+      (rotation(alternates: [[shawl_id], []]), "can't be empty"),
+      (rotation(alternates: []), "1 to 20"),
+      (rotation(alternates: List.filled_by(21, at => [100 + at])), "1 to 20"),
+      (rotation(List.filled_by(198, at => 100 + at)), "over 200"),
+      (rotation(List.filled_by(197, at => 100 + at)), `"unknown_object","field":"object_ids"`),
+      (rotation(alternates: [[shawl_id], [99]]), `"unknown_object","field":"alternates"`),
+      (rotation(case_id: 99), "unknown_case"),
+      (rotation().put("min_days", 0), "min_days"),
+      (rotation().put("min_days", 367), "min_days"),
+      (rotation().text("changeover_day", "someday"), "changeover_day"),
+      (rotation(week: week_of(0, 0)), "no_open_hours"),
+      (rotation(dates: ("2040-03-01", "2040-02-29")), "before first_day"),
+      (rotation(dates: ("2040-03-01", "2066-01-01")), "25 years"),
+    ]
+
+    for (body, reason) in refusals {
+      refused = plan(staff.curator, body)
+      expect refused.status() == 400 and refused.contains(reason)
+    }
+  })
+}
+
+test "a rotation that needs over fifty turns is refused" {
+  with_server(() => {
+    staff = open_textile_museum()
+    alternates =
+      List.filled_by(20, _ => List.filled(1, staff.add_object(assessment((45, 55), 8_000))))
+    refused = plan(staff.curator, rotation([], alternates, ("2040-01-01", "2043-12-31")))
+    expect refused.status() == 400 and refused.text_at("code") == "too_many_turns"
+  })
+}
+
 // ## Any two writes at once
 type Write =
   | book
@@ -1574,6 +1796,17 @@ fn set_up_staff(name: Str) -> Customer {
   // This booking is cancelled, so the tests can send it again.
   in_june = staff.book(east, [spare], ("2027-06-01", "2027-06-10")).int_at("id")
   _ = staff.curator.delete("/displays/{in_june}")
+
+  // The print has light for only a part of this.
+  (stand, plinth) = (staff.add_object(), staff.add_object())
+  in_2040 = rotation(
+    [stand, plinth],
+    [[print], [staff.add_object(), staff.add_object()]],
+    case_id: east,
+  )
+    .text("changeover_day", "monday")
+    .put("min_days", 7)
+  _ = plan(staff.curator, in_2040)
 
   // Nobody uses the trainee's token, so the tests can replace it or end it.
   manager = hire("{name} admin", :admin)

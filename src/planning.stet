@@ -2,6 +2,7 @@
 // alternate that can take it, for as long as it can, so another order may cover more days.
 import error
 import json { Json }
+import sql { Row }
 import time { Date, Year }
 import ./changeovers { Changeovers }
 import ./clearance { Objection }
@@ -23,6 +24,7 @@ pub data Brief {
 // ## What the records hold
 // The days on which another display has an object or a case.
 pub data Period { first_day: Date, last_day: Date }
+pub Period is Row
 
 pub data Candidate {
   id: Int,

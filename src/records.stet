@@ -6,6 +6,7 @@ import time { Year }
 import server/db { Tx }
 import ./access
 import ./conditions { Assessment, Capability }
+import ./planning { Brief, Candidate, Period, Stock }
 import ./safety { Case, Exhibit, LightUsed }
 import ./schedule { Schedule }
 
@@ -22,12 +23,7 @@ pub fn group(
   schedule: Schedule,
   other_than: Int? = none,
 ) -> List<Exhibit> {
-  registered = tx.all<Int>("select id from {access.objects()} where id = any({ids}) order by id")
-  if ids.keys().first_where(id => not registered.has(id)) is some(id) {
-    refusal = error.bad_request("has {id}, which isn't registered", code: "unknown_object")
-    fail error.with_field(refusal, "object_ids")
-  }
-
+  registered = registered_ids(edit tx, ids.keys(), "object_ids")
   assessed = tx.all<Assessed>("select * from {access.assessments()} where object_id = any({ids})")
   totals = tx.all<YearTotal>("""
     select object_id, year, sum(lux_hours) as used from {access.exposures()}
@@ -50,6 +46,17 @@ pub fn group(
   })
 }
 
+// Returns the ids in order, or fails with 400 about that field if one isn't registered.
+fn registered_ids(edit tx: Tx, ids: [Int], field: Str) -> List<Int> {
+  registered = tx.all<Int>("select id from {access.objects()} where id = any({ids}) order by id")
+  if ids.first_where(id => not registered.has(id)) is some(id) {
+    refusal = error.bad_request("has {id}, which isn't registered", code: "unknown_object")
+    fail error.with_field(refusal, field)
+  }
+
+  registered
+}
+
 pub fn all_cases(edit tx: Tx, schedule: Schedule) -> List<Case> {
   tx.all<Case>("select * from {cases_during(schedule, none)} order by id")
 }
@@ -69,4 +76,35 @@ fn cases_during(schedule: Schedule, other_than: Int?) -> sql.Rows<Case> {
     ) as is_booked
     from {access.cases()}
     """
+}
+
+// ## For a rotation
+data Booking is Row { object_id: Int, period: Period }
+
+// Fails with 400 if an object isn't registered, or there's no such case.
+pub fn stock(edit tx: Tx, brief: Brief, case_id: Int) -> Stock {
+  taking_turns = brief.alternates.flat_map(alternate => alternate.keys())
+  _ = registered_ids(edit tx, taking_turns, "alternates")
+  ids = ObjectIds.of(Set.of(brief.staying.keys() + taking_turns))
+    else panic("a request has 1 to 200 objects")
+
+  Schedule { first_day, last_day, .. } = brief.schedule
+  bookings = tx.all<Booking>("""
+    select object_id, first_day, last_day from {access.display_objects()}
+    where object_id = any({ids}) and first_day <= {last_day} and last_day >= {first_day}
+    """)
+
+  objects = group(edit tx, ids, brief.schedule).map(exhibit => Candidate {
+    id: exhibit.id,
+    assessment: exhibit.assessment,
+    light_used: exhibit.light_used,
+    bookings: bookings.filter(row => row.object_id == exhibit.id).map(row => row.period),
+  })
+
+  case_bookings = tx.all<Period>("""
+    select first_day, last_day from {access.displays()}
+    where case_id = {case_id} and first_day <= {last_day} and last_day >= {first_day}
+    """)
+
+  Stock { objects, case: case(edit tx, case_id, brief.schedule), case_bookings }
 }
