@@ -198,3 +198,8 @@ pub fn display_objects() -> sql.Rows<DisplayObjects> { DisplayObjects.rows().rea
 pub fn display_objects_for(_: Curator) -> sql.Writable<DisplayObjects, sql.Everyone> {
   DisplayObjects.rows()
 }
+
+pub type Rotations {}
+Rotations is tables.Shared { name = "rotation" }
+
+pub fn rotations_for(_: Curator) -> sql.Writable<Rotations, sql.Everyone> { Rotations.rows() }

@@ -19,7 +19,7 @@ import ./schedule { Schedule, has_open_day }
 
 pub fn add_routes(edit router: http.Router<User>) { router.change("POST /displays", book) }
 
-type Title = Text where 1 <= it.char_count() <= 200
+pub type Title = Text where 1 <= it.char_count() <= 200
 
 data NewDisplay is Json {
   title: Title,
@@ -36,12 +36,7 @@ data Refused is Json { error: Text, code: Text, objections: List<Objection> }
 fn book(curator: Curator, edit tx: Tx, new: NewDisplay) -> http.Response {
   (schedule, settings) = (new.schedule.value, new.settings.value)
   schedule.open_hours.require_open_hours()
-  if schedule.first_day < calendar.today() {
-    fail error.with_field(
-      error.bad_request("can't be in the past", code: "in_the_past"),
-      "first_day",
-    )
-  }
+  require_not_past(schedule)
 
   group = records.group(edit tx, new.object_ids, schedule)
   case = records.case(edit tx, new.case_id, schedule)
@@ -51,13 +46,22 @@ fn book(curator: Curator, edit tx: Tx, new: NewDisplay) -> http.Response {
     return http.json(409, json.encode(refused))
   }
 
-  id = save(edit tx, curator, new.title, group, case, schedule, settings)
+  id = save(edit tx, curator, new.title, group, case, schedule, settings, rotation_id: none)
   http.json(201, json.encode(Booked { id })).any_repeat()
+}
+
+pub fn require_not_past(schedule: Schedule) {
+  if schedule.first_day < calendar.today() {
+    fail error.with_field(
+      error.bad_request("can't be in the past", code: "in_the_past"),
+      "first_day",
+    )
+  }
 }
 
 data Member is Row { display_id: Int, object_id: Int, first_day: Date, last_day: Date }
 
-fn save(
+pub fn save(
   edit tx: Tx,
   curator: Curator,
   title: Str,
@@ -65,6 +69,7 @@ fn save(
   case: Case,
   schedule: Schedule,
   settings: Settings,
+  rotation_id: Int?,
 ) -> Int {
   proved require safety.is_safe(group, case, schedule, settings)
   proved require has_open_day(schedule.open_hours)
@@ -84,12 +89,12 @@ fn save(
     insert into {access.displays_for(curator)} (
       title, case_id, first_day, last_day,
       monday, tuesday, wednesday, thursday, friday, saturday, sunday,
-      humidity_min, humidity_max, lux, booked_by)
+      humidity_min, humidity_max, lux, booked_by, rotation_id)
     values (
       {title}, {case.id}, {first_day}, {last_day},
       {week.monday}, {week.tuesday}, {week.wednesday}, {week.thursday}, {week.friday},
       {week.saturday}, {week.sunday},
-      {settings.humidity.min}, {settings.humidity.max}, {settings.lux}, {curator.account_id})
+      {settings.humidity.min}, {settings.humidity.max}, {settings.lux}, {curator.account_id}, {rotation_id})
     on conflict do nothing returning id
     """))
 

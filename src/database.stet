@@ -269,5 +269,35 @@ pub Migrations is db.Schema {
             = (old.id, old.object_id, old.year, old.lux_hours, old.note, old.recorded_by))
         """,
     ),
+    db.step(
+      "create_rotation",
+      """
+        create table rotation (
+          id bigserial primary key,
+          title text not null,
+          case_id bigint not null references display_case,
+          first_day date not null,
+          last_day date not null);
+        alter table display add column rotation_id bigint references rotation;
+        create index display_by_rotation on display (rotation_id) where rotation_id is not null
+        """,
+    ),
+
+    // The turns are in one case, so they can't overlap. If they lie within the rotation's dates and
+    // have as many days as it does, each of its days has exactly one.
+    db_rules.always(
+      "rotation_is_covered",
+      "rotation",
+      """
+        last_day - first_day + 1 = (
+          select sum(display.last_day - display.first_day + 1) from display
+          where display.rotation_id = rotation.id)
+        and not exists (
+          select 1 from display
+          where display.rotation_id = rotation.id
+            and (display.case_id <> rotation.case_id
+              or display.first_day < rotation.first_day or display.last_day > rotation.last_day))
+        """,
+    ),
   ]
 }

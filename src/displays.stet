@@ -28,6 +28,7 @@ pub data Display is Json, Row {
   schedule: format.Flat<Schedule>,
   settings: format.Flat<Settings>,
   booked_by: Int,
+  rotation_id: Int?,
 }
 
 // Fails with 404 if there's no such display.

@@ -8,7 +8,7 @@ import server/verbs { Verbs }
 import ./access { Curator, User }
 import ./calendar
 import ./conditions { LuxHours }
-import ./displays
+import ./displays { Display }
 
 pub fn add_routes(edit router: http.Router<User>) {
   router.change("DELETE /displays/:id", cancel)
@@ -17,6 +17,7 @@ pub fn add_routes(edit router: http.Router<User>) {
 
 fn cancel(curator: Curator, edit tx: Tx, id: Int) {
   display = displays.find(edit tx, id)
+  require_no_rotation(display)
   if display.schedule.value.has_opened_by(calendar.today()) {
     fail error.conflict("That display has opened, so close it instead.", code: "already_opened")
   }
@@ -29,6 +30,7 @@ data Closing is Json { last_day: Date }
 // This needs no clearance, since it's how a display that has lost its clearance is ended.
 fn close_early(curator: Curator, edit tx: Tx, id: Int, closing: Closing) {
   display = displays.find(edit tx, id)
+  require_no_rotation(display)
   shorter = display.schedule.value.cut_short(closing.last_day, calendar.today())
     else fail error.conflict(
       "The last day has to be one of the display's days, and today or later.",
@@ -37,6 +39,15 @@ fn close_early(curator: Curator, edit tx: Tx, id: Int, closing: Closing) {
 
   final = shorter.years().last() else panic("a schedule has at least one year")
   shorten(edit tx, curator, id, shorter.last_day, final.light_at(display.settings.value.lux))
+}
+
+fn require_no_rotation(display: Display) {
+  if display.rotation_id is not none {
+    fail error.conflict(
+      "That display is a turn, so cancel or close its rotation.",
+      code: "part_of_rotation",
+    )
+  }
 }
 
 // ## The writes

@@ -24,12 +24,13 @@ import ./materials
 import ./objects
 import ./charges
 import ./records
+import ./rotation_bookings
 import ./rotation_checks
 
 // ## Rules for every route
 // A booking is cleared on records that its own transaction read for its own dates, with no display
 // left out.
-claim before bookings.save(_, _, _, group, case, schedule, _) inside db.change {
+claim before bookings.save(_, _, _, group, case, schedule, _, _) inside db.change {
   (any records.group(_, _, dates, other_than) returned found {
     identical(found, group) and dates == schedule and other_than is none
   })
@@ -80,6 +81,7 @@ fn add_routes(edit router: http.Router<User>) {
     bookings.add_routes(edit group)
     displays.add_routes(edit group)
     rotation_checks.add_routes(edit group)
+    rotation_bookings.add_routes(edit group)
   })
 
   endings.add_routes(edit router)

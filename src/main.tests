@@ -1381,8 +1381,9 @@ test "a rotation that makes no sense is refused" {
     ]
 
     for (body, reason) in refusals {
-      refused = plan(staff.curator, body)
-      expect refused.status() == 400 and refused.contains(reason)
+      for refused in [plan(staff.curator, body), book_rotation(staff.curator, body)] {
+        expect refused.status() == 400 and refused.contains(reason)
+      }
     }
   })
 }
@@ -1392,8 +1393,97 @@ test "a rotation that needs over fifty turns is refused" {
     staff = open_textile_museum()
     alternates =
       List.filled_by(20, _ => List.filled(1, staff.add_object(assessment((45, 55), 8_000))))
-    refused = plan(staff.curator, rotation([], alternates, ("2040-01-01", "2043-12-31")))
-    expect refused.status() == 400 and refused.text_at("code") == "too_many_turns"
+    body = rotation([], alternates, ("2040-01-01", "2043-12-31"))
+    for refused in [plan(staff.curator, body), book_rotation(staff.curator, body)] {
+      expect refused.status() == 400 and refused.text_at("code") == "too_many_turns"
+    }
+  })
+}
+
+// ## Booking rotations
+fn book_rotation(client: TestClient, take body: json.Writer) -> Reply {
+  client.post("/rotations", body.text("title", "Textiles").finish())
+}
+
+// Returns the light that the shawl, the veil, the cap and the bowl have used.
+fn Staff.textile_light(self, year: Int = 2040) -> Text {
+  [shawl_id, veil_id, cap_id, bowl_id]
+    .map(id => copy @light_used(id, year).trim_suffix(".00"))
+    .join(" ")
+}
+
+test "only a curator books a rotation, and each turn is a display that can't be ended by itself" {
+  with_server(() => {
+    staff = open_textile_museum()
+    for other in [staff.conservator, admin()] {
+      expect book_rotation(other, rotation()).status() == 403
+    }
+
+    planned = plan(staff.curator, rotation())
+    booked = book_rotation(staff.curator, rotation())
+    expect booked.status() == 201 and turns(booked) == turns(planned)
+    expect staff.textile_light() == "14800 14800 7200 36800"
+
+    listed = staff.curator.get("/displays")
+    expect listed.int_at("items.size") == 3
+    for at in 0..3 {
+      (turn, item) = ("turns.{at}", "items.{at}")
+      expect booked.int_at("{turn}.alternate") == at + 1
+      expect listed.int_at("{item}.id") == booked.int_at("{turn}.display_id")
+      expect listed.int_at("{item}.rotation_id") == booked.int_at("id")
+      expect listed.text_at("{item}.title") == "Textiles"
+      expect listed.json_at("{item}.is_cleared") == "true"
+      for name in ["object_ids", "first_day", "last_day"] {
+        expect listed.json_at("{item}.{name}") == booked.json_at("{turn}.{name}")
+      }
+    }
+
+    second = booked.int_at("turns.1.display_id")
+    for refused in [
+      staff.curator.delete("/displays/{second}"),
+      close(staff.curator, second, "2040-04-10"),
+      close(staff.curator, second, "2041-01-01"),
+    ] {
+      expect refused.status() == 409 and refused.text_at("code") == "part_of_rotation"
+    }
+
+    ordinary = staff.book(west_id, [fan_id]).int_at("id")
+    expect not staff.curator.get("/displays/{ordinary}").contains("rotation_id")
+    expect objection(staff.book(east_id, [fan_id], ("2040-04-07", "2040-04-07"))) == "case_booked"
+  })
+}
+
+test "a rotation with an uncovered day is refused with its plan, and books nothing" {
+  with_server(() => {
+    staff = open_textile_museum()
+    body = rotation(alternates: [[shawl_id], [veil_id]])
+    (planned, refused) = (plan(staff.curator, body), book_rotation(staff.curator, body))
+    expect refused.status() == 409 and refused.text_at("code") == "not_cleared"
+    for name in ["turns", "passed_over", "uncovered_from"] {
+      expect refused.json_at(name) == planned.json_at(name)
+    }
+
+    expect test_db.rows("select id from display union select id from rotation").is_empty()
+    expect staff.textile_light() == "0 0 0 0"
+  })
+}
+
+test "a rotation over New Year is charged to both years" {
+  with_server(() => {
+    staff = open_textile_museum()
+    expect book_rotation(staff.curator, over_new_year()).status() == 201
+    expect staff.textile_light(2040) == "14800 9600 0 0"
+    expect staff.textile_light(2041) == "8800 14800 0 0"
+  })
+}
+
+test "a rotation that begins yesterday can be planned, but not booked" {
+  with_server(() => {
+    staff = open_textile_museum()
+    body = rotation(dates: ("2027-02-28", "2027-04-28"))
+    expect turns(plan(staff.curator, body)) == "[1,5] 02-28 to 04-05, [2,5] 04-06 to 04-28"
+    refused = book_rotation(staff.curator, body)
+    expect refused.status() == 400 and refused.text_at("code") == "in_the_past"
   })
 }
 
@@ -1807,6 +1897,7 @@ fn set_up_staff(name: Str) -> Customer {
     .text("changeover_day", "monday")
     .put("min_days", 7)
   _ = plan(staff.curator, in_2040)
+  _ = book_rotation(staff.curator, in_2040)
 
   // Nobody uses the trainee's token, so the tests can replace it or end it.
   manager = hire("{name} admin", :admin)
@@ -1834,6 +1925,7 @@ fn set_up_staff(name: Str) -> Customer {
       ([admin(), manager, curator], "select * from exposure where display_id is null"),
       ([admin(), manager, conservator], "select * from display"),
       ([admin(), manager, conservator], "select * from display_object"),
+      ([admin(), manager, conservator], "select * from rotation"),
       ([admin(), manager, conservator], "select * from exposure where display_id is not null"),
       ([conservator, curator], "select id, name, role, token_hash::text from account"),
     ],
