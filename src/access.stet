@@ -202,4 +202,5 @@ pub fn display_objects_for(_: Curator) -> sql.Writable<DisplayObjects, sql.Every
 pub type Rotations {}
 Rotations is tables.Shared { name = "rotation" }
 
+pub fn rotations() -> sql.Rows<Rotations> { Rotations.rows().read_only() }
 pub fn rotations_for(_: Curator) -> sql.Writable<Rotations, sql.Everyone> { Rotations.rows() }

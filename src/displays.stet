@@ -36,14 +36,14 @@ pub fn find(edit tx: Tx, id: Int) -> Display {
   error.found(tx.find<Display>(access.displays(), id))
 }
 
-data Reviewed is Json {
+pub data Reviewed is Json {
   display: format.Flat<Display>,
   object_ids: List<Int>,
   is_cleared: Bool,
   objections: List<Objection>,
 }
 
-fn review(edit tx: Tx, display: Display) -> Reviewed {
+pub fn review(edit tx: Tx, display: Display) -> Reviewed {
   object_ids = tx.all<Int>("""
     select object_id from {access.display_objects()} where display_id = {display.id} order by object_id
     """)

@@ -26,6 +26,7 @@ import ./charges
 import ./records
 import ./rotation_bookings
 import ./rotation_checks
+import ./rotations
 
 // ## Rules for every route
 // A booking is cleared on records that its own transaction read for its own dates, with no display
@@ -82,6 +83,7 @@ fn add_routes(edit router: http.Router<User>) {
     displays.add_routes(edit group)
     rotation_checks.add_routes(edit group)
     rotation_bookings.add_routes(edit group)
+    rotations.add_routes(edit group)
   })
 
   endings.add_routes(edit router)

@@ -1487,6 +1487,75 @@ test "a rotation that begins yesterday can be planned, but not booked" {
   })
 }
 
+// ## Booked rotations
+test "a rotation shows its turns as displays, and is cleared only while all of them are" {
+  with_server(() => {
+    staff = open_textile_museum()
+    booked = book_rotation(staff.curator, rotation())
+    (conservator, path) = (staff.conservator, "/rotations/{booked.int_at("id")}")
+    expect conservator.get(path).body.starts_with(
+      `{"id":1,"title":"Textiles","case_id":1,"first_day":"2040-03-01","last_day":"2040-05-31",`
+    )
+
+    // The bowl has had 36,800 lux-hours from the three turns together.
+    (change, cleared) = match each(0..6) {
+      0 => (expose(conservator, bowl_id, 2040, 963_200), [true, true, true])
+      1 => (expose(conservator, bowl_id, 2040, 963_201), [false, false, false])
+      2 => (conservator.delete("/objects/{cap_id}/assessment"), [true, true, false])
+      3 => (expose(conservator, shawl_id, 2040, 201), [false, true, true])
+      4 => (
+        conservator.put("/objects/{veil_id}/assessment", assessment((46, 55))),
+        [true, false, true],
+      )
+      else =>
+        (conservator.put("/cases/1", case("East", is_in_service: false)), [false, false, false])
+    }
+
+    expect change.status() < 300
+    shown = conservator.get(path)
+    expect turns(shown) == turns(booked)
+    expect shown.json_at("is_cleared") == "{not cleared.has(false)}"
+    for at, is_cleared in cleared {
+      expect shown.json_at("turns.{at}.is_cleared") == "{is_cleared}"
+      expect shown.json_at("turns.{at}")
+        == admin().get("/displays/{booked.int_at("turns.{at}.display_id")}").body
+    }
+
+    expect admin().get("/rotations").json_at("items") == "[{shown.body}]"
+    expect admin().get("/rotations/99").status() == 404 and anonymous().get(path).status() == 401
+  })
+}
+
+test "rotations are listed by id, from a date or from today" {
+  with_server(() => {
+    staff = open_textile_museum()
+    for dates in [
+      ("2041-03-01", "2041-05-31"),
+      ("2027-03-01", "2027-03-02"),
+      ("2040-03-01", "2040-05-31"),
+    ] {
+      expect book_rotation(staff.curator, rotation(dates: dates)).status() == 201
+    }
+
+    page = staff.curator.get("/rotations?limit=2")
+    expect listed_ids(page) == [1, 2]
+    expect listed_ids(staff.curator.get("/rotations?after={page.text_at("next")}")) == [3]
+    expect listed_ids(staff.curator.get("/rotations?since=2040-06-01")) == [1]
+
+    // A rotation that's listed has all of its turns, even those that ended before `since`.
+    from_may = staff.curator.get("/rotations?since=2040-05-31")
+    expect listed_ids(from_may) == [1, 3] and from_may.int_at("items.1.turns.size") == 3
+
+    skip_days(2)
+    expect listed_ids(staff.curator.get("/rotations")) == [1, 3]
+    expect listed_ids(staff.curator.get("/rotations?since=2027-03-02")) == [1, 2, 3]
+  })
+}
+
+fn listed_ids(page: Reply) -> List<Int> {
+  List.filled_by(page.int_at("items.size"), at => page.int_at("items.{at}.id"))
+}
+
 // ## Any two writes at once
 type Write =
   | book
