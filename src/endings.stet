@@ -1,4 +1,5 @@
-// Curators cancel a display, or close it early. Either gives back only the days that are to come.
+// Curators cancel a display or a rotation, or close it early. Either gives back only the days that
+// are to come.
 import error
 import json { Json }
 import time { Date }
@@ -9,36 +10,28 @@ import ./access { Curator, User }
 import ./calendar
 import ./conditions { LuxHours }
 import ./displays { Display }
+import ./rotations
 
 pub fn add_routes(edit router: http.Router<User>) {
-  router.change("DELETE /displays/:id", cancel)
-  router.change("POST /displays/:id/close", close_early)
-}
-
-fn cancel(curator: Curator, edit tx: Tx, id: Int) {
-  display = displays.find(edit tx, id)
-  require_no_rotation(display)
-  if display.schedule.value.has_opened_by(calendar.today()) {
-    fail error.conflict("That display has opened, so close it instead.", code: "already_opened")
-  }
-
-  remove(edit tx, curator, id)
+  router.change("DELETE /displays/:id", cancel_display)
+  router.change("POST /displays/:id/close", close_display)
+  router.change("DELETE /rotations/:id", cancel_rotation)
+  router.change("POST /rotations/:id/close", close_rotation)
 }
 
 data Closing is Json { last_day: Date }
 
-// This needs no clearance, since it's how a display that has lost its clearance is ended.
-fn close_early(curator: Curator, edit tx: Tx, id: Int, closing: Closing) {
+// ## Displays
+fn cancel_display(curator: Curator, edit tx: Tx, id: Int) {
   display = displays.find(edit tx, id)
   require_no_rotation(display)
-  shorter = display.schedule.value.cut_short(closing.last_day, calendar.today())
-    else fail error.conflict(
-      "The last day has to be one of the display's days, and today or later.",
-      code: "bad_last_day",
-    )
+  cancel(edit tx, curator, id, display, calendar.today())
+}
 
-  final = shorter.years().last() else panic("a schedule has at least one year")
-  shorten(edit tx, curator, id, shorter.last_day, final.light_at(display.settings.value.lux))
+fn close_display(curator: Curator, edit tx: Tx, id: Int, closing: Closing) {
+  display = displays.find(edit tx, id)
+  require_no_rotation(display)
+  close_early(edit tx, curator, id, display, closing.last_day, calendar.today())
 }
 
 fn require_no_rotation(display: Display) {
@@ -48,6 +41,68 @@ fn require_no_rotation(display: Display) {
       code: "part_of_rotation",
     )
   }
+}
+
+// ## Rotations
+// If any turn is refused, the whole transaction is undone.
+fn cancel_rotation(curator: Curator, edit tx: Tx, id: Int) {
+  _ = rotations.find(edit tx, id)
+  today = calendar.today()
+  for turn in rotations.turns(edit tx, id) {
+    display = displays.find(edit tx, turn.id)
+    cancel(edit tx, curator, turn.id, display, today)
+  }
+
+  tx.must_change("delete from {access.rotations_for(curator)} where id = {id}")
+}
+
+fn close_rotation(curator: Curator, edit tx: Tx, id: Int, closing: Closing) {
+  (rotation, last_day) = (rotations.find(edit tx, id), closing.last_day)
+  if not (rotation.first_day <= last_day <= rotation.last_day) { fail bad_last_day() }
+
+  // The turn that has that day comes before those that go, so it's the one that refuses a past day.
+  today = calendar.today()
+  for turn in rotations.turns(edit tx, id) {
+    if turn.schedule.value.last_day < last_day { continue }
+    display = displays.find(edit tx, turn.id)
+    if display.schedule.value.first_day <= last_day {
+      close_early(edit tx, curator, turn.id, display, last_day, today)
+    } else {
+      cancel(edit tx, curator, turn.id, display, today)
+    }
+  }
+
+  tx.must_change("update {access.rotations_for(curator)} set last_day = {last_day} where id = {id}")
+}
+
+// ## Ending a display or a turn
+fn cancel(edit tx: Tx, curator: Curator, id: Int, display: Display, today: Date) {
+  if display.schedule.value.has_opened_by(today) {
+    fail error.conflict("That display has opened, so close it instead.", code: "already_opened")
+  }
+
+  remove(edit tx, curator, id)
+}
+
+// This needs no clearance, since it's how a display that has lost its clearance is ended.
+fn close_early(
+  edit tx: Tx,
+  curator: Curator,
+  id: Int,
+  display: Display,
+  last_day: Date,
+  today: Date,
+) {
+  shorter = display.schedule.value.cut_short(last_day, today) else fail bad_last_day()
+  final = shorter.years().last() else panic("a schedule has at least one year")
+  shorten(edit tx, curator, id, shorter.last_day, final.light_at(display.settings.value.lux))
+}
+
+fn bad_last_day() -> error.Error {
+  error.conflict(
+    "The last day has to be one of the display's days, and today or later.",
+    code: "bad_last_day",
+  )
 }
 
 // ## The writes

@@ -1556,6 +1556,99 @@ fn listed_ids(page: Reply) -> List<Int> {
   List.filled_by(page.int_at("items.size"), at => page.int_at("items.{at}.id"))
 }
 
+// ## Cancelling and closing rotations
+fn close_rotation(client: TestClient, id: Int, last_day: Str) -> Reply {
+  client.post("/rotations/{id}/close", json.object().text("last_day", last_day).finish())
+}
+
+test "closing a rotation drops its later turns, and cancelling it drops them all" {
+  with_server(() => {
+    staff = open_textile_museum()
+    booked = book_rotation(staff.curator, rotation())
+    (id, path) = (booked.int_at("id"), "/rotations/{booked.int_at("id")}")
+    for other in [staff.conservator, admin()] {
+      expect other.delete(path).status() == 403
+      expect close_rotation(other, id, "2040-04-10").status() == 403
+    }
+
+    expect staff.conservator.delete("/objects/{cap_id}/assessment").status() == 204
+    expect close_rotation(staff.curator, id, "2040-04-10").status() == 204
+    shown = staff.curator.get(path)
+    expect turns(shown) == "[1,5] 03-01 to 04-06, [2,5] 04-07 to 04-10"
+    expect shown.text_at("last_day") == "2040-04-10" and shown.json_at("is_cleared") == "true"
+    expect staff.textile_light() == "14800 1600 0 16400"
+
+    for last_day in ["2040-04-11", "2040-02-29"] {
+      refused = close_rotation(staff.curator, id, last_day)
+      expect refused.status() == 409 and refused.text_at("code") == "bad_last_day"
+    }
+
+    expect staff.curator.delete(path).status() == 204
+    expect staff.curator.get(path).status() == 404 and staff.curator.delete(path).status() == 404
+    expect close_rotation(staff.curator, id, "2040-04-10").status() == 404
+    for at in 0..3 {
+      expect staff.curator.get("/displays/{booked.int_at("turns.{at}.display_id")}").status() == 404
+    }
+
+    expect staff.textile_light() == "0 0 0 0"
+  })
+}
+
+test "a rotation can be closed on any of its days, however short that makes the turn" {
+  (last_day, last_turn, light) = each(
+    ("2040-03-01", "[1,5] 03-01 to 03-01", "400 0 0 400"),
+    ("2040-04-01", "[1,5] 03-01 to 04-01", "12800 0 0 12800"),
+    ("2040-04-02", "[2,5] 04-02 to 04-02", "12800 400 0 13200"),
+    ("2040-05-31", "[3,5] 05-07 to 05-31", "12800 14000 10000 36800"),
+  )
+  with_server(() => {
+    staff = open_textile_museum()
+    body = rotation().text("changeover_day", "monday").put("min_days", 14)
+    id = book_rotation(staff.curator, body).int_at("id")
+    other = book_rotation(staff.curator, rotation(dates: ("2041-03-01", "2041-05-31"))).int_at("id")
+    expect close_rotation(staff.curator, id, last_day).status() == 204
+    expect turns(staff.curator.get("/rotations/{id}")).ends_with(last_turn)
+    expect staff.textile_light() == light
+
+    // The other rotation is left alone.
+    expect staff.curator.delete("/rotations/{id}").status() == 204
+    expect staff.curator.get("/rotations/{other}").text_at("last_day") == "2041-05-31"
+    expect staff.textile_light(2041) == "14800 14800 7200 36800"
+  })
+}
+
+const from_today = ("2027-03-01", "2027-04-29")
+
+test "a rotation that opens today can't be cancelled, but can be closed today" {
+  with_server(() => {
+    staff = open_textile_museum()
+    id = book_rotation(staff.curator, rotation(dates: from_today)).int_at("id")
+    refused = staff.curator.delete("/rotations/{id}")
+    expect refused.status() == 409 and refused.text_at("code") == "already_opened"
+
+    expect close_rotation(staff.curator, id, "2027-03-01").status() == 204
+    expect turns(staff.curator.get("/rotations/{id}")) == "[1,5] 03-01 to 03-01"
+    expect staff.textile_light(2027) == "400 0 0 400"
+  })
+}
+
+test "a rotation keeps the light of every turn that has been shown" {
+  with_server(() => {
+    staff = open_textile_museum()
+    id = book_rotation(staff.curator, rotation(dates: from_today)).int_at("id")
+    skip_days(38)  // It's 04-08, the second day of the veil's turn.
+
+    expect staff.curator.delete("/rotations/{id}").text_at("code") == "already_opened"
+    for last_day in ["2027-03-15", "2027-04-06", "2027-04-07"] {
+      expect close_rotation(staff.curator, id, last_day).text_at("code") == "bad_last_day"
+    }
+
+    expect staff.textile_light(2027) == "14800 9200 0 24000"
+    expect close_rotation(staff.curator, id, "2027-04-08").status() == 204
+    expect staff.textile_light(2027) == "14800 800 0 15600"
+  })
+}
+
 // ## Any two writes at once
 type Write =
   | book
@@ -1966,7 +2059,13 @@ fn set_up_staff(name: Str) -> Customer {
     .text("changeover_day", "monday")
     .put("min_days", 7)
   _ = plan(staff.curator, in_2040)
-  _ = book_rotation(staff.curator, in_2040)
+  _ = staff.curator.delete("/rotations/{book_rotation(staff.curator, in_2040).int_at("id")}")
+  in_2041 = rotation([], [[print], [stand]], ("2041-03-01", "2041-05-31"), east)
+  _ = close_rotation(
+    staff.curator,
+    book_rotation(staff.curator, in_2041).int_at("id"),
+    "2041-05-30",
+  )
 
   // Nobody uses the trainee's token, so the tests can replace it or end it.
   manager = hire("{name} admin", :admin)
