@@ -1649,6 +1649,105 @@ test "a rotation keeps the light of every turn that has been shown" {
   })
 }
 
+// ## Whole or not at all
+// Returns the number of rotations, the last day of each display, and the light that's used.
+fn Staff.textile_state(self) -> Text {
+  listed = @curator.get("/displays")
+  days = List.filled_by(listed.int_at("items.size"), at => listed.text_at("items.{at}.last_day"))
+  "{listed_ids(@curator.get("/rotations")).size} ending [{days.join(", ")}], with {@textile_light()}"
+}
+
+test "a rotation is booked, closed or cancelled whole or not at all, whatever goes wrong" {
+  set_time_limit(5m)
+  short = rotation(alternates: [[shawl_id], [veil_id]], dates: ("2040-03-01", "2040-04-10"))
+  (nothing, whole) =
+    ("0 ending [], with 0 0 0 0", "1 ending [2040-04-06, 2040-04-10], with 14800 1600 0 16400")
+  (method, path, body, status, expected) = each(
+    ("POST", "/rotations", short.text("title", "Textiles").finish(), 201, whole),
+    (
+      "POST",
+      "/rotations/1/close",
+      `{"last_day":"2040-03-02"}`,
+      204,
+      "1 ending [2040-03-02], with 800 0 0 800",
+    ),
+    ("DELETE", "/rotations/1", "", 204, nothing),
+  )
+  with_server(() => {
+    staff = open_textile_museum()
+    if path != "/rotations" { expect book_rotation(staff.curator, short).status() == 201 }
+    at_first = staff.textile_state()
+    expect at_first == if path == "/rotations" { nothing } else { whole }
+
+    curator = staff.curator.with_header("idempotency-key", "k")
+    _ = simulate(() => curator.call(method, path, body))
+    state = staff.textile_state()
+    expect state == at_first or state == expected
+
+    expect curator.call(method, path, body).status() == status
+    expect staff.textile_state() == expected
+  })
+}
+
+type RotationWrite =
+  | rotate
+  | rotate_in_west
+  | take_its_case
+  | take_its_veil
+  | lend_shawl
+  | withdraw_cap
+  | close_early
+  | close_later
+  | cancel
+
+// Returns the reply's status, and a booked rotation's turns.
+fn Staff.try_write(self, write: RotationWrite) -> Text {
+  autumn = ("2040-09-01", "2040-11-30")
+  one_day = ("2040-10-20", "2040-10-20")
+  reply = match write {
+    :rotate => book_rotation(@curator, rotation(dates: autumn))
+    :rotate_in_west => book_rotation(@curator, rotation([], [[cap_id], [fan_id]], autumn, west_id))
+    :take_its_case => @book(east_id, [spoon_id], one_day)
+    :take_its_veil => @book(west_id, [veil_id], one_day)
+    :lend_shawl => expose(@conservator, shawl_id, 2040, 400)
+    :withdraw_cap => @conservator.delete("/objects/{cap_id}/assessment")
+    :close_early => close_rotation(@curator, 1, "2040-03-01")
+    :close_later => close_rotation(@curator, 1, "2040-03-05")
+    :cancel => @curator.delete("/rotations/1")
+  }
+
+  "{reply.status()} {if reply.contains("\"turns\"") { turns(reply) } else { "" }}"
+}
+
+// Returns both replies and the light that's then used. The writes are sent in `order`, or at once.
+fn outcome(writes: [RotationWrite], order: [Int; 2]?) -> Text {
+  var result = ""
+  with_server(() => {
+    staff = open_textile_museum()
+    expect book_rotation(staff.curator, rotation(dates: ("2040-03-01", "2040-03-10"))).status()
+      == 201
+
+    var replies: List<Text> = ["", ""]
+    if order is some(positions) {
+      for at in positions { replies[at] = staff.try_write(writes[at]) }
+    } else {
+      replies = tasks.map_index(2, at => staff.try_write(writes[at]))
+    }
+
+    result = "{replies} {staff.textile_light()}"
+  })
+
+  result
+}
+
+test "a rotation and another write at once end as if one had followed the other" {
+  set_time_limit(5m)
+  one = each(RotationWrite.rotate, RotationWrite.close_early, RotationWrite.cancel)
+  writes = [one, each(RotationWrite.all)]
+  at_once = outcome(writes, none)
+  expect at_once == outcome(writes, [0, 1]) or at_once == outcome(writes, [1, 0])
+}
+
 // ## Any two writes at once
 type Write =
   | book
@@ -1989,6 +2088,40 @@ test "the database refuses to lose, alter or restore an entry, or to void a char
     ]
 
     for (statement, rule) in attempts { expect refused_by([statement]) == rule }
+  })
+}
+
+test "the database refuses to leave a rotation's day without a turn, from any code" {
+  with_server(() => {
+    staff = open_textile_museum()
+    expect book_rotation(staff.curator, rotation()).status() == 201
+    expect staff.book(east_id, [fan_id], ("2040-06-01", "2040-06-18")).int_at("id") == 4
+
+    // Displays 1 to 3 are the turns, and the third is as long as the fourth.
+    attempts: List<List<Sql>> = [
+      ["delete from display where id = 1"],
+      ["delete from display where id = 2"],
+      ["delete from display where id = 3"],
+      ["delete from display"],
+      ["update display set rotation_id = null where id = 2"],
+      ["update display set rotation_id = 1 where id = 4"],
+      ["update display set case_id = 2 where id = 2"],
+      ["delete from display where id = 3", "update display set rotation_id = 1 where id = 4"],
+      [
+        "update display set last_day = '2040-04-05' where id = 1",
+        "update exposure set lux_hours = 14400 where display_id = 1",
+      ],
+      ["update rotation set last_day = '2040-05-30'"],
+      ["update rotation set first_day = first_day + 1, last_day = last_day + 1"],
+      ["insert into rotation values (9, '', 2, '2040-03-01', '2040-03-01')"],
+    ]
+
+    for statements in attempts { expect refused_by(statements) == "rotation_is_covered" }
+    expect refused_by(["delete from rotation"]) == "display_rotation_id_fkey"
+    expect refused_by([
+      "delete from display where id = 3",
+      "update rotation set last_day = '2040-05-13'",
+    ]) is none
   })
 }
 
