@@ -1,5 +1,6 @@
 // Decides whether a group may be shown in one case, at settings that someone has chosen.
 import json { Json }
+import ./harms { Harms, are_harms_of, find_harms }
 import ./safety { Case, Exhibit, Needs, Settings, ids_where, is_safe, lies_within }
 import ./schedule { Schedule }
 
@@ -33,27 +34,37 @@ pub fn objections(
   // Nothing is cleared without an assessment.
   claim if group.any(exhibit => exhibit.assessment is none) { not result.is_empty() }
 
+  objections_given(find_harms(group, case), group, case, schedule, settings)
+}
+
+// This is for trying one group on many dates, since its harms are the slow part to find.
+pub fn objections_given(
+  found: Harms,
+  group: [Exhibit],
+  case: Case,
+  schedule: Schedule,
+  settings: Settings,
+) -> List<Objection> {
+  proved require are_harms_of(found, group, case)
+  claim result.is_empty() == is_safe(group, case, schedule, settings)
+
   all = safety.needs_of(group, schedule)
   unassessed = group.filter(exhibit => exhibit.assessment is none).map(exhibit => exhibit.id)
   proof safety.safe_by_needs(group, all, case, schedule, settings)
   about(:not_assessed, unassessed)
-    + risks_to(all, case, settings)
+    + risks_to(all, settings)
+    + about(:harmed_by_another_object, found.by_others)
+    + about(:harmed_by_case, found.by_case)
     + faults_of(case, settings).map(reason => Objection { reason })
 }
 
-fn risks_to(all: [Needs], case: Case, settings: Settings) -> List<Objection> {
-  claim result.is_empty() == (safety.are_met(all, case, settings) and safety.get_along(all))
-
+fn risks_to(all: [Needs], settings: Settings) -> List<Objection> {
   booked = ids_where(all, needs => needs.is_booked)
   damp_or_dry = ids_where(all, needs => not needs.assessment.humidity.covers(settings.humidity))
   fading = ids_where(all, needs => settings.lux > needs.brightest)
-  harmed_by_others = ids_where(all, needs => all.any(other => needs.must_avoid(other)))
-  harmed_by_case = ids_where(all, needs => needs.must_avoid_case(case))
   about(:object_booked, booked)
     + about(:humidity_unsuitable, damp_or_dry)
     + about(:light_allowance_exceeded, fading)
-    + about(:harmed_by_another_object, harmed_by_others)
-    + about(:harmed_by_case, harmed_by_case)
 }
 
 // Returns an objection about these objects, unless there are none.

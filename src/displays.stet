@@ -12,7 +12,7 @@ import server/verbs { Verbs }
 import ./access { User }
 import ./calendar
 import ./clearance { Objection }
-import ./records { ObjectIds }
+import ./records { AssessmentsById, ObjectIds }
 import ./safety { Settings }
 import ./schedule { Schedule }
 
@@ -43,7 +43,7 @@ pub data Reviewed is Json {
   objections: List<Objection>,
 }
 
-pub fn review(edit tx: Tx, display: Display) -> Reviewed {
+pub fn review(edit tx: Tx, display: Display, already_read: AssessmentsById? = none) -> Reviewed {
   object_ids = tx.all<Int>("""
     select object_id from {access.display_objects()} where display_id = {display.id} order by object_id
     """)
@@ -51,7 +51,7 @@ pub fn review(edit tx: Tx, display: Display) -> Reviewed {
     else panic("a display keeps the group that it was booked with")
 
   schedule = display.schedule.value
-  group = records.group(edit tx, ids, schedule, other_than: display.id)
+  group = records.group(edit tx, ids, schedule, other_than: display.id, already_read: already_read)
   case = records.case(edit tx, display.case_id, schedule, other_than: display.id)
   objections = clearance.objections(group, case, schedule, display.settings.value)
   Reviewed {

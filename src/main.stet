@@ -32,8 +32,8 @@ import ./rotations
 // A booking is cleared on records that its own transaction read for its own dates, with no display
 // left out.
 claim before bookings.save(_, _, _, group, case, schedule, _, _) inside db.change {
-  (any records.group(_, _, dates, other_than) returned found {
-    identical(found, group) and dates == schedule and other_than is none
+  (any records.group(_, _, dates, other_than, already_read) returned found {
+    identical(found, group) and dates == schedule and other_than is none and already_read is none
   })
     and any records.case(_, _, dates, other_than) returned found {
       identical(found, case) and dates == schedule and other_than is none
@@ -76,7 +76,7 @@ fn add_routes(edit router: http.Router<User>) {
   cases.add_routes(edit router)
 
   // These compare each object of a group with every other, and a check with every case too.
-  // The largest check takes about a second.
+  // The largest check takes about a second, and the largest page of rotations a few.
   router.with(http.Options { cpu: 5s }, group => {
     checks.add_routes(edit group)
     bookings.add_routes(edit group)

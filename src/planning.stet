@@ -7,6 +7,7 @@ import time { Date, Year }
 import ./changeovers { Changeovers }
 import ./clearance { Objection }
 import ./conditions { Assessment, Lux }
+import ./harms { Harms, find_harms }
 import ./safety { Case, Exhibit, LightUsed, Settings }
 import ./schedule { Schedule }
 
@@ -28,7 +29,7 @@ pub Period is Row
 
 pub data Candidate {
   id: Int,
-  assessment: Assessment?,
+  assessment: Frozen<Assessment>?,
   light_used: Map<Year, LightUsed>,
   bookings: List<Period>,
 }
@@ -40,16 +41,31 @@ fn is_booked(bookings: [Period], dates: Schedule) -> Bool {
   bookings.any(other => other.first_day <= dates.last_day and other.last_day >= dates.first_day)
 }
 
-fn Stock.objections(self, ids: [Int], dates: Schedule, settings: Settings) -> List<Objection> {
-  group = @objects.filter(object => ids.has(object.id)).map(object => Exhibit {
+fn Stock.group(self, ids: [Int], dates: Schedule) -> List<Exhibit> {
+  @objects.filter(object => ids.has(object.id)).map(object => Exhibit {
     id: object.id,
     assessment: object.assessment,
     light_used: object.light_used,
     is_booked: is_booked(object.bookings, dates),
   })
+}
 
-  case = Case { ..@case, is_booked: is_booked(@case_bookings, dates) }
-  clearance.objections(group, case, dates, settings)
+fn Stock.case_on(self, dates: Schedule) -> Case {
+  Case { ..@case, is_booked: is_booked(@case_bookings, dates) }
+}
+
+// All that's in the case during one alternate's turns. Its harms are the same on any dates, so
+// they're found once. A booking plans inside its transaction, which mustn't sit idle for long.
+data Lineup { object_ids: List<Int>, harms: Harms }
+
+fn Stock.lineup(self, brief: Brief, alternate: Set<Int>) -> Lineup {
+  object_ids = (brief.staying.keys() + alternate.keys()).sorted()
+  Lineup { object_ids, harms: find_harms(@group(object_ids, brief.schedule), @case) }
+}
+
+fn Stock.objections(self, lineup: Lineup, dates: Schedule, settings: Settings) -> List<Objection> {
+  group = @group(lineup.object_ids, dates)
+  clearance.objections_given(lineup.harms, group, @case_on(dates), dates, settings)
 }
 
 fn Stock.add_light(edit self, ids: [Int], dates: Schedule, lux: Lux) {
@@ -79,9 +95,10 @@ pub fn Brief.dates_of(self, turn: Turn) -> Schedule {
 
 // Fails with 400 if it needs too many turns.
 pub fn plan(brief: Brief, take stock: Stock) -> Plan {
+  lineups = brief.alternates.map(alternate => stock.lineup(brief, alternate))
   var turns = List<Turn>(), passed_over = List<PassedOver>(), rest = brief.schedule
   loop {
-    turn = next_turn(brief, stock, rest, edit passed_over)
+    turn = next_turn(brief, lineups, stock, rest, edit passed_over)
       else return Plan { turns, passed_over, uncovered_from: rest.first_day }
 
     if turns.size == max_turns {
@@ -98,15 +115,14 @@ pub fn plan(brief: Brief, take stock: Stock) -> Plan {
 // Returns the turn that begins `rest`, which is the days that have no turn yet.
 fn next_turn(
   brief: Brief,
+  lineups: [Lineup],
   stock: Stock,
   rest: Schedule,
   edit passed_over: List<PassedOver>,
 ) -> Turn? {
   ends = brief.changeovers.permitted_ends(rest)
-  for at, alternate in brief.alternates {
-    object_ids = (brief.staying.keys() + alternate.keys()).sorted()
-    objections =
-      stock.objections(object_ids, Schedule { ..rest, last_day: ends[0] }, brief.settings)
+  for at, lineup in lineups {
+    objections = stock.objections(lineup, Schedule { ..rest, last_day: ends[0] }, brief.settings)
     if not objections.is_empty() {
       passed_over.push(PassedOver { alternate: at + 1, day: rest.first_day, objections })
       continue
@@ -114,12 +130,12 @@ fn next_turn(
 
     // A day more never removes an objection, so the ends that are cleared come first.
     cleared = ends.partition_point(last_day => {
-      stock.objections(object_ids, Schedule { ..rest, last_day }, brief.settings).is_empty()
+      stock.objections(lineup, Schedule { ..rest, last_day }, brief.settings).is_empty()
     })
 
     return Turn {
       alternate: at + 1,
-      object_ids,
+      object_ids: lineup.object_ids,
       first_day: rest.first_day,
       last_day: ends[cleared - 1],
     }

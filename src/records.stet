@@ -16,15 +16,25 @@ pub type ObjectIds = Set<Int> where 1 <= it.size <= 200, "must have 1 to 200 obj
 data Assessed is Row { object_id: Int, assessment: Assessment }
 data YearTotal is Row { object_id: Int, year: Year, used: LightUsed }
 
-// Returns the objects in order of their ids, or fails with 400 if one isn't registered.
+// An object that isn't assessed isn't in this.
+pub type AssessmentsById = Map<Int, Frozen<Assessment>>
+
+pub fn assessments(edit tx: Tx, ids: [Int]) -> AssessmentsById {
+  rows = tx.all<Assessed>("select * from {access.assessments()} where object_id = any({ids})")
+  Map.of(rows, row => (row.object_id, Frozen.of(row.assessment)))
+}
+
+// Returns the objects in order of their ids, or fails with 400 if one isn't registered. Their
+// assessments are slow to read, so groups that share objects can be given those as `already_read`.
 pub fn group(
   edit tx: Tx,
   ids: ObjectIds,
   schedule: Schedule,
   other_than: Int? = none,
+  already_read: AssessmentsById? = none,
 ) -> List<Exhibit> {
   registered = registered_ids(edit tx, ids.keys(), "object_ids")
-  assessed = tx.all<Assessed>("select * from {access.assessments()} where object_id = any({ids})")
+  assessed = already_read else assessments(edit tx, registered)
   totals = tx.all<YearTotal>("""
     select object_id, year, sum(lux_hours) as used from {access.exposures()}
     where object_id = any({ids}) and year between {schedule.first_day.year} and {schedule.last_day.year}
@@ -32,15 +42,19 @@ pub fn group(
     group by object_id, year
     """)
 
+  // An object's bookings never overlap, so only its next one is read, however many follow that.
   booked = tx.all<Int>("""
-    select distinct object_id from {access.display_objects()}
-    where object_id = any({ids}) and first_day <= {schedule.last_day} and last_day >= {schedule.first_day}
-      and display_id is distinct from {other_than}
+    select id from {access.objects()}
+    where id = any({ids}) and {schedule.last_day} >= (
+      select first_day from {access.display_objects()}
+      where object_id = object.id and last_day >= {schedule.first_day}
+        and display_id is distinct from {other_than}
+      order by last_day limit 1)
     """)
 
   registered.map(id => Exhibit {
     id,
-    assessment: assessed.first_where(row => row.object_id == id)?.assessment,
+    assessment: assessed.get(id),
     light_used: Map.of(totals.filter(row => row.object_id == id), row => (row.year, row.used)),
     is_booked: booked.has(id),
   })

@@ -11,6 +11,7 @@ import server/verbs { Verbs }
 import ./access { User }
 import ./calendar
 import ./displays { Display }
+import ./records
 
 pub fn add_routes(edit router: http.Router<User>) {
   router.query("GET /rotations", list_rotations)
@@ -42,7 +43,14 @@ data Reviewed is Json {
 }
 
 fn review(edit tx: Tx, rotation: Rotation) -> Reviewed {
-  reviewed = turns(edit tx, rotation.id).map(turn => displays.review(edit tx, turn))
+  booked = turns(edit tx, rotation.id)
+  object_ids = tx.all<Int>("""
+    select distinct object_id from {access.display_objects()}
+    where display_id = any({booked.map(turn => turn.id)})
+    """)
+
+  assessments = records.assessments(edit tx, object_ids)
+  reviewed = booked.map(turn => displays.review(edit tx, turn, assessments))
   is_cleared = reviewed.all(turn => turn.is_cleared)
   Reviewed { rotation: format.Flat(rotation), turns: reviewed, is_cleared }
 }

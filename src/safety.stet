@@ -10,9 +10,10 @@ pub type LightUsed = LuxHours where it >= 0
 
 // An object as it stands for one proposal. `is_booked` says that another display has it on one of
 // the proposal's days, and `light_used` has all of its other light in each year, had or booked.
+// A rotation has many proposals, which share the assessment and don't copy its materials.
 pub data Exhibit {
   id: Int,
-  assessment: Assessment?,
+  assessment: Frozen<Assessment>?,
   light_used: Map<Year, LightUsed>,
   is_booked: Bool,
 }
@@ -125,7 +126,7 @@ proof fn years_cover_schedule(
 }
 
 // An assessed object, with its allowance turned into a brightness for one schedule.
-pub data Needs { id: Int, assessment: Assessment, brightest: Brightest, is_booked: Bool }
+pub data Needs { id: Int, assessment: Frozen<Assessment>, brightest: Brightest, is_booked: Bool }
 
 pub spec fn describes(needs: Needs, exhibit: Exhibit, schedule: Schedule) -> Bool {
   opaque

@@ -39,7 +39,7 @@ pub fn object(
     keep_away_from: Set.of(avoids),
   }
 
-  Exhibit { id, assessment, light_used: Map(), is_booked: false }
+  Exhibit { id, assessment: Frozen.of(assessment), light_used: Map(), is_booked: false }
 }
 
 pub fn unassessed(id: Int) -> Exhibit { Exhibit { ..object(id), assessment: none } }
