@@ -22,31 +22,95 @@ pub fn find_harms(group: [Exhibit], case: Case) -> Harms {
   claim are_harms_of(result, group, case)
 
   made_of = ids_by_material(group)
-  Harms {
-    by_others: ids_avoiding(group, (id, material) => {
-      made_of.get(material) is some(ids) and ids.any(other => other != id)
-    }),
-    by_case: ids_avoiding(group, (_, material) => case.capability.made_of.has(material)),
+  var by_others = List<Int>(), by_case = List<Int>()
+  for at, exhibit in group {
+    invariant by_others.is_empty() == every done in group[..at] {
+      every other in group { not is_harmed_by(done, other) }
+    }
+
+    invariant by_case.is_empty() == every done in group[..at] { not must_avoid_case(done, case) }
+
+    if is_harmed(exhibit, made_of, group) { by_others.push(exhibit.id) }
+    if must_avoid_case(exhibit, case) { by_case.push(exhibit.id) }
+  }
+
+  Harms { by_others, by_case }
+}
+
+fn must_avoid_case(exhibit: Exhibit, case: Case) -> Bool {
+  exhibit.assessment is some(assessment)
+    and assessment.keep_away_from.has_any(case.capability.made_of)
+}
+
+// `made_of` has the ids of those in the group that are made of each material.
+fn is_harmed(exhibit: Exhibit, made_of: Map<Material, List<Int>>, group: [Exhibit]) -> Bool {
+  proved require indexes(made_of, group)
+  claim result == any other in group { is_harmed_by(exhibit, other) }
+
+  assessment = exhibit.assessment else return false
+  for material in assessment.keep_away_from {
+    invariant every other in group {
+      every done in assessment.keep_away_from {
+        _rest.has(done) or other.id == exhibit.id or not is_made_of(other, done)
+      }
+    }
+
+    prove every other in group {
+      if is_made_of(other, material) { lists(made_of, material, other.id) }
+    }
+
+    ids = made_of.get(material) else continue
+    if ids.first_where(id => id != exhibit.id) is some(id) {
+      prove lists(made_of, material, id)
+      return true
+    }
+  }
+
+  false
+}
+
+spec fn indexes(ids: Map<Material, List<Int>>, group: [Exhibit]) -> Bool {
+  every material: Material, id: Int {
+    lists(ids, material, id)
+      == any exhibit in group { exhibit.id == id and is_made_of(exhibit, material) }
   }
 }
 
 fn ids_by_material(group: [Exhibit]) -> Map<Material, List<Int>> {
+  claim indexes(result, group)
+
   var ids = Map<Material, List<Int>>()
-  for exhibit in group {
-    assessment = exhibit.assessment else continue
-    for material in assessment.made_of { ids.get_or_insert(material, []).push(exhibit.id) }
+  for at, exhibit in group {
+    invariant indexes(ids, group[..at])
+
+    add_materials(edit ids, exhibit)
   }
 
   ids
 }
 
-fn ids_avoiding(group: [Exhibit], is_near: fn(Int, Material) -> Bool) -> List<Int> {
-  group.filter_map(exhibit => {
-    assessment = try exhibit.assessment
-    if assessment.keep_away_from.any(material => is_near(exhibit.id, material)) {
-      exhibit.id
-    } else {
-      none
+fn add_materials(edit ids: Map<Material, List<Int>>, exhibit: Exhibit) {
+  claim every material: Material, id: Int {
+    lists(ids, material, id)
+      == (lists(old ids, material, id) or (exhibit.id == id and is_made_of(exhibit, material)))
+  }
+
+  assessment = exhibit.assessment else return
+  for part in assessment.made_of {
+    invariant every material: Material, id: Int {
+      lists(ids, material, id)
+        == (lists(old ids, material, id)
+          or (exhibit.id == id and assessment.made_of.has(material) and not _rest.has(material)))
     }
-  })
+
+    ids.get_or_insert(part, []).push(exhibit.id)
+  }
+}
+
+spec fn lists(ids: Map<Material, List<Int>>, material: Material, id: Int) -> Bool {
+  ids.get(material) is some(listed) and listed.has(id)
+}
+
+spec fn is_made_of(exhibit: Exhibit, material: Material) -> Bool {
+  exhibit.assessment is some(assessment) and assessment.made_of.has(material)
 }

@@ -63,6 +63,13 @@ claim never uses access.display_objects_for except [bookings.save]
 claim never uses access.display_light_for except [bookings.enter_charges, endings.shorten]
 claim never uses bookings.enter_charges except [bookings.save]
 
+// A rotation's own row is only written along with its turns.
+claim never uses access.rotations_for except [
+  rotation_bookings.book,
+  endings.cancel_rotation,
+  endings.close_rotation,
+]
+
 // Only the list of an object's exposures is given the void ones.
 claim never uses access.exposures_with_void except [access.exposures, exposures.list_exposures]
 

@@ -1,5 +1,7 @@
 import ./changeovers { Weekday }
 import ./conditions { Dose }
+import ./safety { Exhibit, LightUsed }
+import ./stocks { Candidate, Period }
 import ./samples { case, dates, humidity, object }
 import ./schedule { DailyHours, Week }
 

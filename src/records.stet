@@ -6,9 +6,10 @@ import time { Year }
 import server/db { Tx }
 import ./access
 import ./conditions { Assessment, Capability }
-import ./planning { Brief, Candidate, Period, Stock }
+import ./planning { Brief }
 import ./safety { Case, Exhibit, LightUsed }
 import ./schedule { Schedule }
+import ./stocks { Candidate, Period, Stock }
 
 // Every pair in a group is compared, and may be named in the reply.
 pub type ObjectIds = Set<Int> where 1 <= it.size <= 200, "must have 1 to 200 objects"

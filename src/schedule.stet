@@ -162,6 +162,14 @@ spec fn keeps_hours(shorter: Schedule, whole: Schedule, year: Int, today: Date) 
     and if year < shorter.last_day.year { hours_open(shorter, year) == hours_open(whole, year) }
 }
 
+pub proof fn shorter_has_fewer_hours(shorter: Schedule, whole: Schedule, year: Int) {
+  require shorter.first_day == whole.first_day, shorter.open_hours == whole.open_hours
+  require shorter.last_day <= whole.last_day
+  claim 0 <= hours_open(shorter, year) <= hours_open(whole, year)
+
+  only_later_hours_go(shorter, whole, year, shorter.last_day)
+}
+
 proof fn only_later_hours_go(shorter: Schedule, whole: Schedule, year: Int, today: Date) {
   require shorter.first_day == whole.first_day, shorter.open_hours == whole.open_hours
   require today <= shorter.last_day <= whole.last_day
