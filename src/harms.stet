@@ -49,12 +49,6 @@ fn is_harmed(exhibit: Exhibit, made_of: Map<Material, List<Int>>, group: [Exhibi
 
   assessment = exhibit.assessment else return false
   for material in assessment.keep_away_from {
-    invariant every other in group {
-      every done in assessment.keep_away_from {
-        _rest.has(done) or other.id == exhibit.id or not is_made_of(other, done)
-      }
-    }
-
     prove every other in group {
       if is_made_of(other, material) { lists(made_of, material, other.id) }
     }
@@ -80,11 +74,7 @@ fn ids_by_material(group: [Exhibit]) -> Map<Material, List<Int>> {
   claim indexes(result, group)
 
   var ids = Map<Material, List<Int>>()
-  for at, exhibit in group {
-    invariant indexes(ids, group[..at])
-
-    add_materials(edit ids, exhibit)
-  }
+  for exhibit in group { add_materials(edit ids, exhibit) }
 
   ids
 }

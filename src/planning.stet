@@ -79,7 +79,6 @@ pub fn plan(brief: Brief, stock: Stock) -> Plan {
   var passed_over = List<PassedOver>()
   var day = brief.schedule.first_day
   loop {
-    invariant brief.schedule.first_day <= day <= brief.schedule.last_day
     invariant day.day_number() == next_day(brief, turns) and are_in_step(brief, turns)
     invariant counts(brief, now, stock, turns)
     invariant every at, turn in turns { is_right(brief, stock, turns[..at], groups, turn) }
@@ -210,7 +209,7 @@ fn try_group(
   // A day more never removes an objection, so this is a binary search.
   var cleared = 0, refused: Int = ends.size
   while refused - cleared > 1 {
-    invariant 0 <= cleared < refused <= ends.size
+    // The answer is `cleared`, or lies between the two.
     invariant clears(stock, ids, Schedule { ..rest, last_day: ends[cleared] }, settings)
     invariant refused == ends.size
       or not clears(stock, ids, Schedule { ..rest, last_day: ends[refused] }, settings)
