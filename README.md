@@ -4,6 +4,7 @@ An HTTP service for a museum, which keeps its data in Postgres. Conservators rec
 can tolerate: a humidity range, a yearly allowance of light, and materials to keep it away from. A
 curator proposes a group and some dates, and gets the cases that suit it with their settings, or the
 objects that have to be separated. Booking a display takes its light from each object's allowance.
+Delicate objects can take turns in a case, in a rotation that the service plans and books.
 
 NOTES.md has the rules that must always hold, and those that the spec leaves to the program.
 
@@ -83,10 +84,15 @@ isn't done twice, unless it asks for a token.
 | `POST /displays` | curator | Books a display, or answers 409 with `objections` |
 | `DELETE /displays/:id` | curator | Cancels one that hasn't opened |
 | `POST /displays/:id/close` | curator | Gives one an earlier `last_day` |
+| `POST /rotation-checks` | anyone | Plans a rotation, and reserves nothing |
+| `POST /rotations` | curator | Plans one and books every turn, or answers 409 with the plan |
+| `DELETE /rotations/:id` | curator | Cancels one that hasn't opened, with all of its turns |
+| `POST /rotations/:id/close` | curator | Ends the turn that has that `last_day` on it, and drops the later turns |
 | `GET /materials`, `/cases`, `/cases/:id` | anyone | |
 | `GET /objects`, `/objects/:id` | anyone | The list takes `is_assessed` |
 | `GET /objects/:id/assessment`, `/exposures`, `/light/:year` | anyone | The last gives `used`, `allowance` and `left` |
 | `GET /displays`, `/displays/:id` | anyone | Says whether each `is_cleared` by today's records. The list takes `object_id`, `case_id` and `since`, which is today unless it's given |
+| `GET /rotations`, `/rotations/:id` | anyone | Shows its `turns` as displays, and `is_cleared` if all of them are. The list takes `since` |
 
 Humidity is in whole percent, and brightness in whole lux. Hours and lux-hours have up to two
 decimal places. A check or a booking whose `open_hours` are 0 on all seven days gets 400, with the
@@ -101,6 +107,33 @@ code `no_open_hours`. A case can hold any range inside its `humidity` whose ends
 - `suggested_split`: if no case is suitable, smaller `groups` with a case each, and the objects
   that are `left_out`. It takes the first fit, so a better division may exist.
 - `open_hours`: the hours that were counted in each year.
+
+## Rotations
+
+A plan takes a booking's `case_id`, `first_day`, `last_day`, `open_hours`, `humidity` and `lux`, and:
+
+- `object_ids`: the objects that stay throughout. It may be empty.
+- `alternates`: 1 to 20 lists of objects, none empty, in order of preference and numbered from 1. No
+  object may be named twice, and there may be 200 in all.
+- `changeover_day` (optional): a weekday, such as `"monday"`.
+- `min_days` (optional): 1 to 366, or 1 by default.
+
+A turn is a display of the staying objects with one alternate. It may always end on `last_day`. It
+may end earlier only if it has lasted `min_days`, and the next day is a `changeover_day`, if one is
+given. Each turn goes to the first alternate whose shortest permitted turn would be cleared, counting
+the light of the earlier turns, and lasts as long as it can. So an alternate may return. The plan
+never looks ahead, and **another order of the alternates may cover more days.** The reply has:
+
+- `turns`: each with its `alternate`, `object_ids`, `first_day` and `last_day`.
+- `passed_over`: each try that failed, with its `alternate`, its `day` and the `objections` to its
+  shortest permitted turn.
+- `uncovered_from`: the first day without a turn, if there is one.
+
+A plan that needs over 50 turns gets 400, with the code `too_many_turns`.
+
+`POST /rotations` takes the same and a `title`. It answers with the rotation's `id` and its `turns`,
+each with a `display_id`. A turn is an ordinary display that also shows its `rotation_id`, but
+cancelling or closing it by itself gets 409 `part_of_rotation`. Changed records never move a turn.
 
 ## Limits on names
 
@@ -135,6 +168,13 @@ These are **proved**, for whatever objects, cases, displays and light were read 
 - No route removes a display from its first day on, or shortens one to end before today. One that's
   shortened is charged exactly for what's left of its new last year. Its earlier years keep their
   hours, and no year gains any or has fewer than it has already shown.
+- A plan's turns follow each other from its first day, with no gap and no overlap. They reach its
+  last day, or else stop just before `uncovered_from`, on which no alternate could begin a turn.
+- Each planned turn has the staying objects and one alternate, ends on a permitted day, and is safe
+  with the light of all the earlier turns counted. No longer permitted turn would be safe, and nor
+  would any permitted turn of an alternate that's preferred to it.
+- A turn is saved and ended by the same code as any display, so what's proved of those holds for it.
+  That it's still cleared by the stored records is checked for every turn, as it's booked.
 
 The proofs stop at the SQL. They know which function sends a statement and what that function was
 given, but not what the statement does. The claims about every route, in src/main.stet, cover the
@@ -152,6 +192,8 @@ The **database checks** these as each change is made, whatever code makes it:
   doesn't know the museum's zone, so it only protects a day from noon UTC on that day.
 - A conservator's entry of light isn't deleted or altered, except to be voided once, with an account
   and a time. A display's own light is never void.
+- Each day of a rotation belongs to exactly one of its turns, and they're all in its case and within
+  its dates.
 - Account 1 has no stored token.
 
 These are **only tested**:
@@ -164,6 +206,11 @@ These are **only tested**:
 - That a check refuses a week with no open hours, and that a stored display with one still works.
 - That an ended token is refused, even for a write that was already arriving, and that no reply has
   a token's hash.
+- A plan's `passed_over`, the order of a turn's objects, and that only a plan of over 50 turns is
+  refused. Generated plans are compared with a slow model, apart from that limit.
+- That a rotation books the turns that were planned, that closing or cancelling it picks the right
+  turns, and that a turn can't be ended by itself. Booking, closing and cancelling one are tried
+  under simulated faults, and in races with each other, with displays and with a conservator's changes.
 - That a route applies the rules to the objects, case and dates that it was sent.
 - That an object, a material or a case isn't added again under a name that differs only in spacing
   or unseen characters, and nor is an object or a material in capitals.
