@@ -59,6 +59,12 @@ pub fn objections_given(
 }
 
 fn risks_to(all: [Needs], settings: Settings) -> List<Objection> {
+  claim result.is_empty() == every needs in all {
+    not needs.is_booked
+      and lies_within(settings.humidity, needs.assessment.humidity)
+      and settings.lux <= needs.brightest
+  }
+
   booked = ids_where(all, needs => needs.is_booked)
   damp_or_dry = ids_where(all, needs => not needs.assessment.humidity.covers(settings.humidity))
   fading = ids_where(all, needs => settings.lux > needs.brightest)
