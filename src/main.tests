@@ -1650,42 +1650,45 @@ test "a rotation keeps the light of every turn that has been shown" {
 }
 
 // ## Whole or not at all
-// Returns the number of rotations, the last day of each display, and the light that's used.
-fn Staff.textile_state(self) -> Text {
-  listed = @curator.get("/displays")
-  days = List.filled_by(listed.int_at("items.size"), at => listed.text_at("items.{at}.last_day"))
-  "{listed_ids(@curator.get("/rotations")).size} ending [{days.join(", ")}], with {@textile_light()}"
+// Returns the last day of each rotation and of each display, and each object's light. It's one
+// statement, since a write whose connection was lost may still commit between two.
+fn stored_state() -> Text {
+  rows = test_db.rows("""
+    select 'rotation to ' || last_day as fact from rotation
+    union all select 'display to ' || last_day from display
+    union all select object_id || ' used ' || sum(lux_hours) from exposure group by object_id
+    order by fact
+    """)
+
+  rows.map(row => row[0] else panic("no fact is null")).join(", ")
 }
 
 test "a rotation is booked, closed or cancelled whole or not at all, whatever goes wrong" {
   set_time_limit(5m)
   short = rotation(alternates: [[shawl_id], [veil_id]], dates: ("2040-03-01", "2040-04-10"))
-  (nothing, whole) =
-    ("0 ending [], with 0 0 0 0", "1 ending [2040-04-06, 2040-04-10], with 14800 1600 0 16400")
-  (method, path, body, status, expected) = each(
+  whole = "1 used 14800.00, 2 used 1600.00, 5 used 16400.00, "
+    + "display to 2040-04-06, display to 2040-04-10, rotation to 2040-04-10"
+  closed = "1 used 800.00, 5 used 800.00, display to 2040-03-02, rotation to 2040-03-02"
+  writes: List<(Str, Str, Text, Int, Text)> = [
     ("POST", "/rotations", short.text("title", "Textiles").finish(), 201, whole),
-    (
-      "POST",
-      "/rotations/1/close",
-      `{"last_day":"2040-03-02"}`,
-      204,
-      "1 ending [2040-03-02], with 800 0 0 800",
-    ),
-    ("DELETE", "/rotations/1", "", 204, nothing),
-  )
+    ("POST", "/rotations/1/close", `{"last_day":"2040-03-02"}`, 204, closed),
+    ("DELETE", "/rotations/1", "", 204, ""),
+  ]
+
+  (method, path, body, status, expected) = writes[each(0..3)]
   with_server(() => {
     staff = open_textile_museum()
     if path != "/rotations" { expect book_rotation(staff.curator, short).status() == 201 }
-    at_first = staff.textile_state()
-    expect at_first == if path == "/rotations" { nothing } else { whole }
+    at_first = stored_state()
+    expect at_first == if path == "/rotations" { "" } else { whole }
 
     curator = staff.curator.with_header("idempotency-key", "k")
     _ = simulate(() => curator.call(method, path, body))
-    state = staff.textile_state()
+    state = stored_state()
     expect state == at_first or state == expected
 
     expect curator.call(method, path, body).status() == status
-    expect staff.textile_state() == expected
+    expect stored_state() == expected
   })
 }
 
