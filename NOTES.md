@@ -1,7 +1,12 @@
 # Notes
 
 ## Open questions
-None.
+- **Should a display that has already been lit be dimmed for just its remaining days?** A change of
+  brightness is charged "in place of the old, in each of its years", so dimming such a display would
+  give back light that its objects have had, against rule 7. Until the owner decides, that's refused,
+  and the curator closes the display and books a dimmer one. Brightening one is charged for all of
+  its days, even the past ones, and then can't be undone. To do better, a display would have to keep
+  each brightness that it has had, with its dates.
 
 ## Rules that must always hold
 1. The humidity range that I'm given for a case lies within the range of every object in it.
@@ -23,6 +28,9 @@ None.
     turns counted together.
 13. No turn is planned shorter than it could be, and no alternate is passed over that could have
     taken the turn.
+14. Brightening a display never takes an object over its allowance, in any year.
+15. A change of brightness is made for all of the display's objects and years, or for none, and one
+    that's refused changes nothing.
 
 ## Other rules
 - Everyone who is signed in works for the one museum, and may read all of its objects, cases and
@@ -46,7 +54,13 @@ None.
 - A case's lighting has a dimmest setting of at least 1 lux, so an object whose allowance is spent
   isn't offered a dark case.
 - A case holds one display at a time, and a display's first and last days both count. To change its
-  group or its settings, cancel it or close it, and book another.
+  group or its humidity, cancel it or close it, and book another.
+- A display has been lit once it has had a day with open hours, and today counts. Dimming it then
+  gets 409 `already_opened`, or `not_cleared` if the case can't give that brightness either. Each
+  turn of a rotation goes by its own days.
+- A display can be brightened even after it has ended.
+- A change of brightness alters the display's entries of light in place, so they keep their `id` and
+  `recorded_by`. The old brightness, and who changed it, aren't kept.
 - The same weekly hours apply throughout a display. Holidays are charged as open days.
 - A check or a booking is refused if its week has no open hours. Any other week is the curator's
   word, even if the dates fall only on its closed days. A display that's already stored with no open
@@ -56,7 +70,7 @@ None.
 - From its first day, a display can't be cancelled, and can't be closed earlier than today. So its
   days until then stay charged, even if the objects were never installed.
 - A display that has lost its clearance keeps its case, its objects and its light until a curator
-  cancels it or closes it. If it's a rotation's turn, that's done to the whole rotation.
+  dims, cancels or closes it. If it's a rotation's turn, the whole rotation is cancelled or closed.
 - A rotation's `object_ids` has to be sent, even if it's empty. An unregistered object is refused
   under the field that names it, which may be `alternates`.
 - A plan gets `too_many_turns` only if an alternate could take a 51st turn. One that has 50 and then
