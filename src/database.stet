@@ -299,5 +299,55 @@ pub Migrations is db.Schema {
               or display.first_day < rotation.first_day or display.last_day > rotation.last_day))
         """,
     ),
+
+    // These two are display_only_shortens, except that the lux may change. It may only fall while
+    // every day that has begun was a closed one, and the first seven are enough to tell that.
+    db_rules.on_update(
+      "schedule_only_shortens",
+      "display",
+      """
+        new.first_day = old.first_day
+        and (new.monday, new.tuesday, new.wednesday, new.thursday, new.friday, new.saturday, new.sunday)
+          = (old.monday, old.tuesday, old.wednesday, old.thursday, old.friday, old.saturday, old.sunday)
+        and new.last_day <= old.last_day
+        and new.last_day >= least(old.last_day, (now() at time zone 'UTC' - interval '12 hours')::date)
+        """,
+    ),
+    db_rules.on_update(
+      "lit_display_is_not_dimmed",
+      "display",
+      """
+        new.lux >= old.lux or not exists (
+          select 1 from generate_series(0, 6) as later (days)
+          where old.first_day + later.days
+              <= least(old.last_day, (now() at time zone 'UTC' - interval '12 hours')::date)
+            and (array[old.monday, old.tuesday, old.wednesday, old.thursday, old.friday,
+              old.saturday, old.sunday])[extract(isodow from old.first_day + later.days)::int] > 0)
+        """,
+    ),
+    db_rules.drop("display_only_shortens"),
+
+    // These two are charge_only_falls, except that a charge may rise as far as a new one could.
+    db_rules.on_update(
+      "charge_is_not_moved",
+      "exposure",
+      """
+        (new.display_id is null and old.display_id is null)
+        or (new.display_id, new.object_id, new.year) = (old.display_id, old.object_id, old.year)
+        """,
+    ),
+    db_rules.on_update(
+      "charge_rises_within_allowance",
+      "exposure",
+      """
+        new.display_id is null
+        or new.lux_hours <= old.lux_hours
+        or (
+          select sum(lux_hours) from exposure
+          where object_id = new.object_id and year = new.year and voided_at is null
+        ) <= (select yearly_lux_hours from assessment where object_id = new.object_id)
+        """,
+    ),
+    db_rules.drop("charge_only_falls"),
   ]
 }

@@ -1997,7 +1997,7 @@ test "the database refuses a charge that's wrong or missing, from any code" {
   })
 }
 
-test "the database refuses to forget a day that was shown, or to add light by an update" {
+test "the database refuses to forget a day that was shown, or to overspend by an update" {
   with_server(() => {
     staff = open_museum()
     (east, vase) = (staff.add_case(case("East")), staff.add_object())
@@ -2023,15 +2023,15 @@ test "the database refuses to forget a day that was shown, or to add light by an
           "insert into exposure values (90, 1, 2027, 5000, '', 1, null)",
           "update exposure set display_id = 1",
         ],
-        "charge_only_falls",
+        "charge_is_not_moved",
       ),
       (
-        [
-          uncharge,
-          "insert into exposure values (90, 1, 2027, 0, '', 1, 1)",
-          "update exposure set lux_hours = 5000",
-        ],
-        "charge_only_falls",
+        ["update display set lux = 10001", "update exposure set lux_hours = 1000100"],
+        "charge_rises_within_allowance",
+      ),
+      (
+        ["update display set lux = 49", "update exposure set lux_hours = 4900"],
+        "lit_display_is_not_dimmed",
       ),
     ]
 
@@ -2040,7 +2040,6 @@ test "the database refuses to forget a day that was shown, or to add light by an
     rewrites: List<List<Sql>> = [
       ["update display set last_day = '2027-04-03'", "update exposure set lux_hours = 1500"],
       ["update display set first_day = '2027-04-02'", "update exposure set lux_hours = 4500"],
-      ["update display set lux = 49", "update exposure set lux_hours = 4900"],
       ["update display set sunday = 0", "update exposure set lux_hours = 4500"],
       [
         "update display set last_day = '2027-04-11'",
@@ -2049,13 +2048,55 @@ test "the database refuses to forget a day that was shown, or to add light by an
       ],
     ]
 
-    for statements in rewrites { expect refused_by(statements) == "display_only_shortens" }
+    for statements in rewrites { expect refused_by(statements) == "schedule_only_shortens" }
 
     expect staff.light_used(vase) == "5000.00"
     expect refused_by([
       "update display set last_day = '2027-04-04'",
       "update exposure set lux_hours = 2000",
     ]) is none
+  })
+}
+
+// Sets the lux of every display, and its charges in proportion.
+fn relight_refused_by(lux: Int) -> Text? {
+  refused_by([
+    "update exposure set lux_hours = lux_hours * {lux} / (select lux from display) where display_id = 1",
+    "update display set lux = {lux}",
+  ])
+}
+
+test "the database lets a charge rise only within an assessed allowance, but lets it fall" {
+  with_server(() => {
+    staff = open_museum()
+    (east, print) = (staff.add_case(case("East")), staff.add_object(assessment(lux_hours: 7_000)))
+    expect staff.book(east, [print], ("2027-12-27", "2028-01-10")).int_at("id") == 1
+    expect void(staff.conservator, expose(staff.conservator, print, 2028, 9_000).int_at("id"))
+      == 204
+    expect expose(staff.conservator, print, 2028, 1_000).status() == 201
+
+    expect refused_by(["update display set lux = 51"]) == "charge_is_exact"
+    expect relight_refused_by(61) == "charge_rises_within_allowance"
+    expect relight_refused_by(60) is none
+
+    expect staff.conservator.delete("/objects/{print}/assessment").status() == 204
+    expect relight_refused_by(40) is none
+    expect relight_refused_by(41) == "charge_rises_within_allowance"
+  })
+}
+
+test "the database refuses to dim a display once its first open day has begun everywhere" {
+  with_server(() => {
+    staff = open_museum()
+    (east, vase) = (staff.add_case(case("East")), staff.add_object())
+    from_tuesday = booking(east, [vase], ("2027-03-02", "2027-03-20"))
+    expect staff.curator.post("/displays", with_week(from_tuesday, week_of(8, 0))).status() == 201
+
+    skip(day * 7 + 2h)  // It's 11:00 UTC on the display's seventh day, which is its first Monday.
+    expect relight_refused_by(49) is none
+    skip(2h)
+    expect relight_refused_by(48) == "lit_display_is_not_dimmed"
+    expect relight_refused_by(50) is none
   })
 }
 
