@@ -41,13 +41,15 @@ fn book(curator: Curator, edit tx: Tx, new: NewDisplay) -> http.Response {
   group = records.group(edit tx, new.object_ids, schedule)
   case = records.case(edit tx, new.case_id, schedule)
   objections = clearance.objections(group, case, schedule, settings)
-  if not objections.is_empty() {
-    refused = Refused { error: "That display isn't cleared.", code: "not_cleared", objections }
-    return http.json(409, json.encode(refused))
-  }
+  if not objections.is_empty() { return not_cleared(objections) }
 
   id = save(edit tx, curator, new.title, group, case, schedule, settings, rotation_id: none)
   http.json(201, json.encode(Booked { id })).any_repeat()
+}
+
+pub fn not_cleared(take objections: List<Objection>) -> http.Response {
+  refused = Refused { error: "That display isn't cleared.", code: "not_cleared", objections }
+  http.json(409, json.encode(refused))
 }
 
 pub fn require_not_past(schedule: Schedule) {

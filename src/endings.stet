@@ -106,7 +106,7 @@ fn bad_last_day() -> error.Error {
 }
 
 // ## The writes
-// Only these take light away from a display, and the claims in main.stet say when they may.
+// Only these take days away from a display, and the claims in main.stet say when they may.
 
 // Its objects and its light go with it, by their foreign keys.
 fn remove(edit tx: Tx, curator: Curator, id: Int) {

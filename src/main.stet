@@ -16,6 +16,7 @@ import ./database
 import ./endings
 import ./displays
 import ./bookings
+import ./brightness
 import ./exposures
 import ./checks
 import ./cases
@@ -58,10 +59,23 @@ claim before endings.shorten(_, _, id, last_day, light) inside db.change {
 }
 
 // There's no other way to write to a display, its objects or its light.
-claim never uses access.displays_for except [bookings.save, endings.remove, endings.shorten]
+claim never uses access.displays_for except [
+  bookings.save,
+  brightness.save,
+  endings.remove,
+  endings.shorten,
+]
+
 claim never uses access.display_objects_for except [bookings.save]
-claim never uses access.display_light_for except [bookings.enter_charges, endings.shorten]
+
+claim never uses access.display_light_for except [
+  bookings.enter_charges,
+  brightness.recharge,
+  endings.shorten,
+]
+
 claim never uses bookings.enter_charges except [bookings.save]
+claim never uses brightness.recharge except [brightness.save]
 
 // A rotation's own row is only written along with its turns.
 claim never uses access.rotations_for except [
@@ -88,6 +102,7 @@ fn add_routes(edit router: http.Router<User>) {
     checks.add_routes(edit group)
     bookings.add_routes(edit group)
     displays.add_routes(edit group)
+    brightness.add_routes(edit group)
     rotation_checks.add_routes(edit group)
     rotation_bookings.add_routes(edit group)
     rotations.add_routes(edit group)

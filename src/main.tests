@@ -1649,6 +1649,189 @@ test "a rotation keeps the light of every turn that has been shown" {
   })
 }
 
+// ## Dimming and brightening
+fn set_lux(client: TestClient, id: Int, lux: Int) -> Reply {
+  client.put("/displays/{id}/lux", json.object().put("lux", lux).finish())
+}
+
+// Books the shawl and the bowl in East, at 50 lux.
+fn Staff.book_shawl(self, dates: (Str, Str) = march, week: Week = week_of(8, 8)) -> Int {
+  body = with_week(booking(east_id, [shawl_id, bowl_id], dates), week)
+  @curator.post("/displays", body).int_at("id")
+}
+
+// Returns the status, and the code or whether it's cleared, and the objections.
+fn verdict(reply: Reply) -> Text {
+  outcome = if reply.status() == 200 { reply.json_at("is_cleared") } else { reply.text_at("code") }
+  objections = List.filled_by(reply.int_at("objections.size"), at => {
+    " {reply.text_at("objections.{at}.reason")} {reply.json_at("objections.{at}.object_ids")}"
+  })
+
+  "{reply.status()} {outcome}{objections.join(",")}"
+}
+
+fn Staff.lower_allowance(self, id: Int, lux_hours: Int) {
+  expect @conservator.put("/objects/{id}/assessment", assessment((45, 55), lux_hours)).status()
+    == 204
+}
+
+test "dimming a display gives light back at once, and changes nothing else" {
+  with_server(() => {
+    staff = open_textile_museum()
+    id = staff.book_shawl()
+    in_june = with_week(proposal([shawl_id], ("2040-06-01", "2040-06-10")).finish(), week_of(8, 8))
+    expect staff.curator.post("/checks", in_june).json_at("suitable_cases.0.lux") == range((30, 87))
+    as_booked = staff.curator.get("/displays/{id}").body
+
+    other = hire("bo", :curator)
+    for _ in 0..2 {
+      dimmed = set_lux(other, id, 40)
+      expect verdict(dimmed) == "200 true" and dimmed.int_at("lux") == 40
+      expect dimmed.body == as_booked.replace(`"lux":50`, `"lux":40`)
+      expect dimmed.body == staff.curator.get("/displays/{id}").body
+      expect staff.textile_light() == "6400 0 0 6400"
+    }
+
+    expect staff.entries(shawl_id).json_at("items")
+      == `[{"id":1,"year":2040,"lux_hours":6400.00,"display_id":1,"note":"","recorded_by":2}]`
+    expect staff.curator.post("/checks", in_june).json_at("suitable_cases.0.lux")
+      == range((30, 107))
+  })
+}
+
+test "a display is brightened as far as the allowance goes, and dimmed as far as the case does" {
+  with_server(() => {
+    staff = open_textile_museum()
+    (curator, id) = (staff.curator, staff.book_shawl())
+    brightened = set_lux(curator, id, 93)
+    expect verdict(brightened) == "200 true" and staff.textile_light() == "14880 0 0 14880"
+
+    expect verdict(set_lux(curator, id, 94)) == "409 not_cleared light_allowance_exceeded [1]"
+    expect verdict(set_lux(curator, id, 29)) == "409 not_cleared case_cannot_give_lux []"
+    expect verdict(set_lux(curator, id, 100_000))
+      == "409 not_cleared light_allowance_exceeded [1,5], case_cannot_give_lux []"
+
+    shown = curator.get("/displays/{id}")
+    expect shown.int_at("lux") == 93 and shown.body == brightened.body
+    expect staff.textile_light() == "14880 0 0 14880"
+  })
+}
+
+test "a display that has lost its clearance can be dimmed in steps, but not brightened" {
+  with_server(() => {
+    staff = open_textile_museum()
+    (curator, id) = (staff.curator, staff.book_shawl())
+    staff.lower_allowance(shawl_id, 6_000)
+    expect verdict(set_lux(curator, id, 45)) == "200 false light_allowance_exceeded [1]"
+    expect staff.textile_light() == "7200 0 0 7200"
+    expect verdict(set_lux(curator, id, 46)) == "409 not_cleared light_allowance_exceeded [1]"
+    expect verdict(set_lux(curator, id, 37)) == "200 true"
+    expect staff.textile_light() == "5920 0 0 5920"
+
+    expect staff.conservator.delete("/objects/{bowl_id}/assessment").status() == 204
+    expect verdict(set_lux(curator, id, 30)) == "200 false not_assessed [5]"
+    expect verdict(set_lux(curator, id, 31)) == "409 not_cleared not_assessed [5]"
+    expect verdict(set_lux(curator, id, 29))
+      == "409 not_cleared not_assessed [5], case_cannot_give_lux []"
+  })
+}
+
+test "a display that's too bright for its case may stay as it is, or be dimmed into range" {
+  with_server(() => {
+    staff = open_textile_museum()
+    (curator, id) = (staff.curator, staff.book_shawl())
+    narrower = case("East", lux: (30, 40), is_in_service: false)
+    expect staff.conservator.put("/cases/{east_id}", narrower).status() == 204
+
+    faults = "case_out_of_service [], case_cannot_give_lux []"
+    expect verdict(set_lux(curator, id, 50)) == "200 false {faults}"
+    expect verdict(set_lux(curator, id, 41)) == "409 not_cleared {faults}"
+    expect verdict(set_lux(curator, id, 40)) == "200 false case_out_of_service []"
+  })
+}
+
+test "a new brightness is charged to each year, and the display can still be closed or cancelled" {
+  with_server(() => {
+    staff = open_textile_museum()
+    (curator, id) = (staff.curator, staff.book_shawl(("2040-12-22", "2041-01-20")))
+    expect expose(staff.conservator, shawl_id, 2040, 10_000).status() == 201
+    expect verdict(set_lux(curator, id, 63)) == "409 not_cleared light_allowance_exceeded [1]"
+    expect verdict(set_lux(curator, id, 62)) == "200 true"
+    expect staff.textile_light(2040) == "14960 0 0 4960"
+    expect staff.textile_light(2041) == "9920 0 0 9920"
+
+    expect close(curator, id, "2041-01-05").status() == 204
+    expect staff.textile_light(2040) == "14960 0 0 4960"
+    expect staff.textile_light(2041) == "2480 0 0 2480"
+
+    expect curator.delete("/displays/{id}").status() == 204
+    expect staff.textile_light(2040) == "10000 0 0 0" and staff.textile_light(2041) == "0 0 0 0"
+  })
+}
+
+test "a rotation's turn is dimmed or brightened by itself" {
+  with_server(() => {
+    staff = open_textile_museum()
+    (curator, booked) = (staff.curator, book_rotation(staff.curator, rotation()))
+    ids = [0, 1, 2].map(at => booked.int_at("turns.{at}.display_id"))
+    expect verdict(set_lux(curator, ids[2], 100)) == "200 true"
+    expect staff.textile_light() == "14800 14800 14400 44000"
+    expect verdict(set_lux(curator, ids[0], 51)) == "409 not_cleared light_allowance_exceeded [1]"
+    expect verdict(set_lux(curator, ids[1], 30)) == "200 true"
+    expect staff.textile_light() == "14800 8880 14400 38080"
+
+    shown = curator.get("/rotations/{booked.int_at("id")}")
+    expect shown.json_at("is_cleared") == "true"
+    expect turns(shown) == "[1,5] 03-01 to 04-06, [2,5] 04-07 to 05-13, [3,5] 05-14 to 05-31"
+    for at, lux in [50, 30, 100] { expect shown.int_at("turns.{at}.lux") == lux }
+
+    // The other turns' light counts against an object that stays.
+    staff.lower_allowance(bowl_id, 38_375)
+    expect verdict(set_lux(curator, ids[1], 31)) == "409 not_cleared light_allowance_exceeded [5]"
+
+    expect close_rotation(curator, booked.int_at("id"), "2040-04-10").status() == 204
+    expect staff.textile_light() == "14800 960 0 15760"
+  })
+}
+
+test "only a curator sets a display's brightness, and sends nothing else" {
+  with_server(() => {
+    staff = open_textile_museum()
+    id = staff.book_shawl()
+    for bad in [
+      `{"lux":0}`,
+      `{"lux":100001}`,
+      `{"lux":40.5}`,
+      `{}`,
+      `{"lux":40,"humidity":{"min":45,"max":55}}`,
+    ] {
+      expect staff.curator.put("/displays/{id}/lux", bad).status() == 400
+    }
+
+    expect set_lux(staff.curator, 99, 40).status() == 404
+    for other in [staff.conservator, admin()] { expect set_lux(other, id, 40).status() == 403 }
+    expect staff.textile_light() == "8000 0 0 8000"
+  })
+}
+
+test "a display that has been lit isn't dimmed, since its light would be forgotten" {
+  days_later = each(0, 19, 400)  // It's the first day, the last, or long after.
+  with_server(() => {
+    staff = open_textile_museum()
+    (curator, id) = (staff.curator, staff.book_shawl(("2027-03-01", "2027-03-20")))
+    skip_days(days_later)
+    refused = set_lux(curator, id, 49)
+    expect refused.status() == 409 and refused.text_at("code") == "already_opened"
+    expect verdict(set_lux(curator, id, 29)) == "409 not_cleared case_cannot_give_lux []"
+    expect verdict(set_lux(curator, id, 50)) == "200 true"
+    expect staff.textile_light(2027) == "8000 0 0 8000"
+
+    expect verdict(set_lux(curator, id, 60)) == "200 true"
+    expect set_lux(curator, id, 50).text_at("code") == "already_opened"
+    expect staff.textile_light(2027) == "9600 0 0 9600"
+  })
+}
+
 // ## Whole or not at all
 // Returns the last day of each rotation and of each display, and each object's light. It's one
 // statement, since a write whose connection was lost may still commit between two.
@@ -2219,7 +2402,7 @@ fn set_up_staff(name: Str) -> Customer {
   _ = expose(staff.conservator, spare, 2027, 1_000)
   _ = staff.light_used(print)
   _ = staff.check([print, spare])
-  _ = staff.book(east, [spare], may)
+  _ = set_lux(staff.curator, staff.book(east, [spare], may).int_at("id"), 60)
   _ = close(staff.curator, staff.book(east, [print]).int_at("id"), "2027-04-09")
 
   // This booking is cancelled, so the tests can send it again.

@@ -119,6 +119,11 @@ pub fn Schedule.has_opened_by(self, today: Date) -> Bool {
   @first_day <= today
 }
 
+// A display that has opened still hasn't been lit if all of its days so far were closed ones.
+pub fn Schedule.has_been_lit_by(self, today: Date) -> Bool {
+  @first_day.through(@last_day).any(day => day <= today and @open_hours.hours_on(day) > 0)
+}
+
 // Returns the schedule with an earlier last day, unless that would take back a day it has had.
 pub fn Schedule.cut_short(self, last_day: Date, today: Date) -> Schedule? {
   claim (result is not none) == (has_day(self, last_day) and last_day >= today)

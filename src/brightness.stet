@@ -1,0 +1,70 @@
+// Curators dim or brighten a booked display. Its objects are charged for the new brightness in
+// place of the old.
+import error
+import format
+import json { Json }
+import time { Year }
+import server/db { Tx }
+import server/http
+import server/verbs { Verbs }
+import ./access { Curator, User }
+import ./bookings
+import ./calendar
+import ./conditions { Lux, LuxHours }
+import ./displays { Display }
+import ./safety { Settings }
+import ./schedule { Schedule }
+
+pub fn add_routes(edit router: http.Router<User>) {
+  router.change("PUT /displays/:id/lux", set_lux)
+}
+
+data Wanted is Json { lux: Lux }
+
+fn set_lux(curator: Curator, edit tx: Tx, id: Int, wanted: Wanted) -> http.Response {
+  display = displays.find(edit tx, id)
+  (schedule, settings, lux) = (display.schedule.value, display.settings.value, wanted.lux)
+
+  // A review leaves out the display's own charges, so it's the same before the change as after.
+  changed = Display { ..display, settings: format.Flat(Settings { ..settings, lux }) }
+  reviewed = displays.review(edit tx, changed)
+  objections = reviewed.objections
+
+  if lux > settings.lux and not objections.is_empty() { return bookings.not_cleared(objections) }
+  if lux < settings.lux {
+    if objections.any(objection => objection.reason == :case_cannot_give_lux) {
+      return bookings.not_cleared(objections)
+    }
+
+    require_unlit(schedule)
+  }
+
+  if lux != settings.lux { save(edit tx, curator, id, schedule, lux) }
+  http.json(200, json.encode(reviewed)).any_repeat()
+}
+
+// A display has one brightness for all of its days, so dimming would forget light that it has
+// given.
+fn require_unlit(schedule: Schedule) {
+  if schedule.has_been_lit_by(calendar.today()) {
+    fail error.conflict(
+      "That display has already been lit, so close it and book a dimmer one instead.",
+      code: "already_opened",
+    )
+  }
+}
+
+// ## The writes
+fn save(edit tx: Tx, curator: Curator, id: Int, schedule: Schedule, lux: Lux) {
+  tx.must_change("update {access.displays_for(curator)} set lux = {lux} where id = {id}")
+  for open in schedule.years() {
+    recharge(edit tx, curator, id, open.year, open.light_at(lux))
+  }
+}
+
+fn recharge(edit tx: Tx, curator: Curator, id: Int, year: Year, light: LuxHours) {
+  tx.must_change("""
+    update {access.display_light_for(curator)} set lux_hours = {light}
+    where display_id = {id} and year = {year}
+    """)
+}
