@@ -1670,7 +1670,7 @@ fn verdict(reply: Reply) -> Text {
   "{reply.status()} {outcome}{objections.join(",")}"
 }
 
-fn Staff.lower_allowance(self, id: Int, lux_hours: Int) {
+fn Staff.set_allowance(self, id: Int, lux_hours: Int) {
   expect @conservator.put("/objects/{id}/assessment", assessment((45, 55), lux_hours)).status()
     == 204
 }
@@ -1721,7 +1721,7 @@ test "a display that has lost its clearance can be dimmed in steps, but not brig
   with_server(() => {
     staff = open_textile_museum()
     (curator, id) = (staff.curator, staff.book_shawl())
-    staff.lower_allowance(shawl_id, 6_000)
+    staff.set_allowance(shawl_id, 6_000)
     expect verdict(set_lux(curator, id, 45)) == "200 false light_allowance_exceeded [1]"
     expect staff.textile_light() == "7200 0 0 7200"
     expect verdict(set_lux(curator, id, 46)) == "409 not_cleared light_allowance_exceeded [1]"
@@ -1786,7 +1786,7 @@ test "a rotation's turn is dimmed or brightened by itself" {
     for at, lux in [50, 30, 100] { expect shown.int_at("turns.{at}.lux") == lux }
 
     // The other turns' light counts against an object that stays.
-    staff.lower_allowance(bowl_id, 38_375)
+    staff.set_allowance(bowl_id, 38_375)
     expect verdict(set_lux(curator, ids[1], 31)) == "409 not_cleared light_allowance_exceeded [5]"
 
     expect close_rotation(curator, booked.int_at("id"), "2040-04-10").status() == 204
@@ -1829,6 +1829,126 @@ test "a display that has been lit isn't dimmed, since its light would be forgott
     expect verdict(set_lux(curator, id, 60)) == "200 true"
     expect set_lux(curator, id, 50).text_at("code") == "already_opened"
     expect staff.textile_light(2027) == "9600 0 0 9600"
+  })
+}
+
+test "a display can be dimmed until the museum's midnight before its first open day" {
+  (zone, until_midnight, eve, week) = each(
+    ("Pacific/Pago_Pago", 2h, "2027-02-28", week_of(8, 0)),   // It's shut on that Sunday.
+    ("Pacific/Kiritimati", 1h, "2027-03-01", week_of(0, 8)),  // It's shut on that Monday.
+  )
+
+  test_db.run(main, database.Migrations.steps, settings: ["TIME_ZONE={zone}"], () => {
+    staff = open_textile_museum()
+    id = staff.book_shawl((eve, "2027-03-20"), week)
+    skip(until_midnight - 5m)
+    expect staff.curator.delete("/displays/{id}").text_at("code") == "already_opened"
+    expect verdict(set_lux(staff.curator, id, 49)) == "200 true"
+
+    skip(10m)
+    expect set_lux(staff.curator, id, 48).text_at("code") == "already_opened"
+  })
+}
+
+test "a display that ended without an open day can be dimmed" {
+  with_server(() => {
+    staff = open_textile_museum()
+    id = staff.book_shawl(("2027-03-01", "2027-03-01"), week_of(0, 8))
+    skip_days(10)
+    expect verdict(set_lux(staff.curator, id, 40)) == "200 true"
+  })
+}
+
+test "the turns that are still to come can be dimmed while a rotation runs" {
+  with_server(() => {
+    staff = open_textile_museum()
+    booked = book_rotation(staff.curator, rotation(dates: ("2027-03-01", "2027-05-31")))
+    skip_days(37)  // It's 04-07, the first day of the veil's turn.
+    statuses = [0, 1, 2].map(
+      at => set_lux(staff.curator, booked.int_at("turns.{at}.display_id"), 30).status()
+    )
+    expect statuses == [409, 409, 200]
+    expect staff.textile_light(2027) == "14800 14800 4320 33920"
+  })
+}
+
+// ## Brightness, against a model
+// Two displays have the shawl and the bowl. These are their hours in 2040 and in 2041.
+const model_hours = [[160, 0], [80, 160]]
+
+type Which = Int where 0 <= it <= 1
+type TriedLux = Int where 25 <= it <= 105
+type Allowance = Int where 4_000 <= it <= 30_000
+
+type BrightnessStep =
+  | set(display: Which, lux: TriedLux)
+  | lend(year: Which, lux_hours: LoanLight)
+  | allow(Allowance)
+
+type BrightnessSteps = List<BrightnessStep> where it.size <= 12
+
+// The allowance and the loans are the shawl's.
+data LightModel { lux: [Int; 2] = [50, 50], lent: [Int; 2] = [0, 0], allowance: Int = 15_000 }
+
+fn LightModel.shown(self, year: Which) -> Int {
+  @lux[0] * model_hours[0][year] + @lux[1] * model_hours[1][year]
+}
+
+// Returns the verdict that the ticket asks for.
+fn LightModel.set(edit self, display: Which, lux: Int) -> Text {
+  var changed = copy self
+  changed.lux[display] = lux
+  is_over = [0, 1].any(year => {
+    model_hours[display][year] > 0 and changed.shown(year) + @lent[year] > @allowance
+  })
+
+  is_in_range = 30 <= lux <= 100
+  var objections = List<Text>()
+  if is_over { objections.push(" light_allowance_exceeded [1]") }
+  if not is_in_range { objections.push(" case_cannot_give_lux []") }
+
+  if not is_in_range or (lux > @lux[display] and is_over) {
+    return "409 not_cleared{objections.join(",")}"
+  }
+
+  @lux[display] = lux
+  "200 {not is_over}{objections.join(",")}"
+}
+
+test "after any changes of brightness, the replies and the light are the model's" (
+  steps: BrightnessSteps,
+) {
+  set_time_limit(5m)
+  with_server(() => {
+    staff = open_textile_museum()
+    expect staff.conservator.put("/cases/{east_id}", case("East", lux: (30, 100))).status() == 204
+    ids = [staff.book_shawl(), staff.book_shawl(("2040-12-22", "2041-01-20"))]
+    var model = LightModel {}
+
+    for step in steps {
+      match step {
+        :set(display, lux) =>
+          expect verdict(set_lux(staff.curator, ids[display], lux)) == model.set(display, lux)
+        :lend(year, lux_hours) => {
+          expect expose(staff.conservator, shawl_id, 2040 + year, lux_hours).status() == 201
+          model.lent[year] += lux_hours
+        }
+        :allow(lux_hours) => {
+          staff.set_allowance(shawl_id, lux_hours)
+          model.allowance = lux_hours
+        }
+      }
+
+      for year in 0..2 {
+        shown = model.shown(year)
+        expect staff.light_used(shawl_id, 2040 + year) == "{shown + model.lent[year]}.00"
+        expect staff.light_used(bowl_id, 2040 + year) == "{shown}.00"
+      }
+    }
+
+    for at, id in ids {
+      expect staff.curator.get("/displays/{id}").int_at("lux") == model.lux[at]
+    }
   })
 }
 
