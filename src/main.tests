@@ -1995,6 +1995,43 @@ test "a rotation is booked, closed or cancelled whole or not at all, whatever go
   })
 }
 
+// Returns the only display's lux, and each of its charges. It's one statement for the same reason.
+fn stored_charges() -> Text {
+  rows = test_db.rows("""
+    select lux || ' lux' as fact from display
+    union all select year || ': ' || lux_hours from exposure
+    order by fact
+    """)
+
+  rows.map(row => row[0] else panic("no fact is null")).join(", ")
+}
+
+test "a brightness is changed for every object and year or for none, whatever goes wrong" {
+  set_time_limit(5m)
+  as_booked = "2040: 4000.00, 2040: 4000.00, 2041: 8000.00, 2041: 8000.00, 50 lux"
+  (lux, changed) = each(
+    (40, "2040: 3200.00, 2040: 3200.00, 2041: 6400.00, 2041: 6400.00, 40 lux"),
+    (60, "2040: 4800.00, 2040: 4800.00, 2041: 9600.00, 2041: 9600.00, 60 lux"),
+  )
+
+  with_server(() => {
+    staff = open_textile_museum()
+    id = staff.book_shawl(("2040-12-22", "2041-01-20"))
+    curator = staff.curator.with_header("idempotency-key", "k")
+    _ = simulate(() => set_lux(curator, id, lux))
+    state = stored_charges()
+    expect state == as_booked or state == changed
+
+    expect set_lux(curator, id, lux).int_at("lux") == lux
+    expect stored_charges() == changed
+
+    // A late repeat gets the first reply, and doesn't undo a later change.
+    expect set_lux(staff.curator, id, 50).status() == 200
+    expect set_lux(curator, id, lux).int_at("lux") == lux
+    expect stored_charges() == as_booked
+  })
+}
+
 type RotationWrite =
   | rotate
   | rotate_in_west
@@ -2005,6 +2042,8 @@ type RotationWrite =
   | close_early
   | close_later
   | cancel
+  | dim_turn
+  | brighten_turn
 
 // Returns the reply's status, and a booked rotation's turns.
 fn Staff.try_write(self, write: RotationWrite) -> Text {
@@ -2020,6 +2059,8 @@ fn Staff.try_write(self, write: RotationWrite) -> Text {
     :close_early => close_rotation(@curator, 1, "2040-03-01")
     :close_later => close_rotation(@curator, 1, "2040-03-05")
     :cancel => @curator.delete("/rotations/1")
+    :dim_turn => set_lux(@curator, 1, 30)
+    :brighten_turn => set_lux(@curator, 1, 187)  // This leaves the shawl 40 lux-hours.
   }
 
   "{reply.status()} {if reply.contains("\"turns\"") { turns(reply) } else { "" }}"
@@ -2048,7 +2089,10 @@ fn outcome(writes: [RotationWrite], order: [Int; 2]?) -> Text {
 
 test "a rotation and another write at once end as if one had followed the other" {
   set_time_limit(5m)
-  one = each(RotationWrite.rotate, RotationWrite.close_early, RotationWrite.cancel)
+  one = each(
+    RotationWrite.rotate, RotationWrite.close_early, RotationWrite.cancel,
+    RotationWrite.brighten_turn,
+  )
   writes = [one, each(RotationWrite.all)]
   at_once = outcome(writes, none)
   expect at_once == outcome(writes, [0, 1]) or at_once == outcome(writes, [1, 0])
@@ -2064,6 +2108,8 @@ type Write =
   | close
   | lend
   | withdraw
+  | dim
+  | brighten
 
 // The print has light left for one more display. `booked` is 0 if it has none yet.
 data Gallery { east: Int, west: Int, print: Int, bowl: Int, booked: Int }
@@ -2093,6 +2139,8 @@ fn Staff.send(self, write: Write, gallery: Gallery) -> Text {
     :close => close(@curator, booked, "2027-06-01")
     :lend => expose(@conservator, print, 2027, 1)
     :withdraw => @conservator.delete("/objects/{print}/assessment")
+    :dim => set_lux(@curator, booked, 30)
+    :brighten => set_lux(@curator, booked, 100)
   }
 
   "{reply.status()} {reply.body.bytes.filter(byte => not byte.is_digit()).utf8_lossy()}"
