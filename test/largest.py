@@ -77,6 +77,11 @@ def run():
 
     page = timed("a full page of those", curator, "GET", "/displays")
     assert [shown["is_cleared"] for shown in page["items"]] == [True] * 20
+    for name, lux in [("brightening one", 273), ("dimming it", 1)]:
+        assert timed(name, curator, "PUT", f"/displays/{display + 2}/lux", {"lux": lux})["is_cleared"]
+        assert call(curator, "GET", f"/objects/{objects[-1]}/light/3077")["used"] == lux * 3_650
+    refused = call(curator, "PUT", f"/displays/{display + 2}/lux", {"lux": 274}, [409])  # too much in a leap year
+    assert refused["objections"] == [{"reason": "light_allowance_exceeded", "object_ids": objects}]
     timed("closing one", curator, "POST", f"/displays/{display}/close", {"last_day": "3000-01-02"})
     assert call(curator, "GET", f"/objects/{objects[0]}/light/3000")["used"] == 1_000
     timed("cancelling one", curator, "DELETE", f"/displays/{display + 1}")
@@ -118,6 +123,18 @@ def run():
         statuses = sorted(pool.map(book_month, range(1, 13)))
     assert statuses == [201] * 3 + [409] * 9, statuses
     assert call(curator, "GET", f"/objects/{objects[0]}/light/2900")["left"] == 0
+
+    # Twelve displays of 1,000 lux-hours each are doubled at once, and there's room for three.
+    def book_dimly(month):
+        span = dates(f"2899-{month:02}-01", f"2899-{month:02}-10")
+        booking = {"object_ids": objects[:1], **span, **settings, "lux": 10, "case_id": cases[month]}
+        return call(curator, "POST", "/displays", booking)["id"]
+
+    paths = [f"/displays/{book_dimly(month)}/lux" for month in range(1, 13)]
+    with ThreadPoolExecutor(12) as pool:
+        statuses = sorted(pool.map(lambda path: send(curator, "PUT", path, {"lux": 20})[0], paths))
+    assert statuses == [200] * 3 + [409] * 9, statuses
+    assert call(curator, "GET", f"/objects/{objects[0]}/light/2899")["left"] == 0
 
     # Twelve bookings want one case, and then twelve want one object. Each loser is told so.
     def refusal(booking):

@@ -78,6 +78,10 @@ def run():
     page = timed(f"a page of {ROTATIONS}", curator, "GET", "/rotations")
     assert [(len(shown["turns"]), shown["is_cleared"]) for shown in page["items"]] == [(50, True)] * ROTATIONS
 
+    turn = f"/displays/{booked['turns'][2]['display_id']}/lux"
+    for name, lux in [("brightening a turn", 200), ("dimming it", 1)]:
+        assert timed(name, curator, "PUT", turn, {"lux": lux})["is_cleared"]
+
     timed("closing it", curator, "POST", f"{path}/close", {"last_day": "3000-01-02"})
     assert call(curator, "GET", f"/objects/{staying[0]}/light/3000")["used"] == 1_000
     timed("cancelling another", curator, "DELETE", f"/rotations/{page['items'][1]['id']}")
