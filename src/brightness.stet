@@ -10,6 +10,7 @@ import server/verbs { Verbs }
 import ./access { Curator, User }
 import ./bookings
 import ./calendar
+import ./charges
 import ./conditions { Lux, LuxHours }
 import ./displays { Display }
 import ./safety { Settings }
@@ -56,6 +57,11 @@ fn require_unlit(schedule: Schedule) {
 
 // ## The writes
 fn save(edit tx: Tx, curator: Curator, id: Int, schedule: Schedule, lux: Lux) {
+  // Each charge is the new brightness times that year's open hours.
+  claim before recharge(_, _, display_id, year, light) {
+    display_id == id and charges.is_light_of(light, schedule, lux, year)
+  }
+
   tx.must_change("update {access.displays_for(curator)} set lux = {lux} where id = {id}")
   for open in schedule.years() {
     recharge(edit tx, curator, id, open.year, open.light_at(lux))

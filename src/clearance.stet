@@ -31,6 +31,9 @@ pub fn objections(
 ) -> List<Objection> {
   claim result.is_empty() == is_safe(group, case, schedule, settings)
 
+  claim result.any(objection => objection.reason == :case_cannot_give_lux)
+    == not (case.capability.lux.min <= settings.lux <= case.capability.lux.max)
+
   // Nothing is cleared without an assessment.
   claim if group.any(exhibit => exhibit.assessment is none) { not result.is_empty() }
 

@@ -6,6 +6,7 @@ import cores
 import keys
 import settings
 import system
+import time { Year }
 import server/config
 import server/db { Db, Tx }
 import server/http
@@ -28,6 +29,8 @@ import ./records
 import ./rotation_bookings
 import ./rotation_checks
 import ./rotations
+import ./safety { Settings }
+import ./schedule { hours_shown }
 
 // ## Rules for every route
 // A booking is cleared on records that its own transaction read for its own dates, with no display
@@ -56,6 +59,35 @@ claim before endings.shorten(_, _, id, last_day, light) inside db.change {
     and last_day >= today
     and display.schedule.value.cut_short(last_day, today) is some(shorter)
     and charges.is_light_of(light, shorter, display.settings.value.lux, last_day.year)
+}
+
+// A brightness is changed by records that its own transaction read for that display, less its own
+// light. A brighter one is safe by them, and any is one that the case can give.
+claim before brightness.save(_, _, id, schedule, lux) inside db.change {
+  last displays.find(_, id) returned display
+    and schedule == display.schedule.value
+    and any records.group(_, _, dates, other_than, already_read) returned group {
+      dates == schedule
+        and other_than == some(display.id)
+        and already_read is none
+        and any records.case(_, case_id, case_dates, case_other_than) returned case {
+          case_id == display.case_id
+            and case_dates == schedule
+            and case_other_than == some(display.id)
+            and case.capability.lux.min <= lux <= case.capability.lux.max
+            and if lux > display.settings.value.lux {
+              safety.is_safe(group, case, schedule, Settings { ..display.settings.value, lux })
+            }
+        }
+    }
+}
+
+// No change of brightness takes back light from the days up to today.
+claim before brightness.save(_, _, id, _, lux) inside db.change {
+  last displays.find(_, id) returned display
+    and (lux >= display.settings.value.lux
+      or (last calendar.today returned today
+        and every year: Year { hours_shown(display.schedule.value, year, today) == 0 }))
 }
 
 // There's no other way to write to a display, its objects or its light.

@@ -121,6 +121,14 @@ pub fn Schedule.has_opened_by(self, today: Date) -> Bool {
 
 // A display that has opened still hasn't been lit if all of its days so far were closed ones.
 pub fn Schedule.has_been_lit_by(self, today: Date) -> Bool {
+  claim result == any day: Date {
+    has_day(self, day) and day <= today and hours_given(@open_hours, day) > 0
+  }
+
+  claim if not result {
+    every year: Year { hours_shown(self, year, today) == 0 }
+  }
+
   @first_day.through(@last_day).any(day => day <= today and @open_hours.hours_on(day) > 0)
 }
 
@@ -154,7 +162,7 @@ pub fn Schedule.cut_short(self, last_day: Date, today: Date) -> Schedule? {
   shorter
 }
 
-spec fn hours_shown(schedule: Schedule, year: Int, today: Date) -> Hours {
+pub spec fn hours_shown(schedule: Schedule, year: Int, today: Date) -> Hours {
   schedule.first_day.through(schedule.last_day).sum(day => if day.year == year and day <= today {
     hours_given(schedule.open_hours, day)
   } else {
