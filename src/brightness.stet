@@ -44,12 +44,11 @@ fn set_lux(curator: Curator, edit tx: Tx, id: Int, wanted: Wanted) -> http.Respo
   http.json(200, json.encode(reviewed)).any_repeat()
 }
 
-// A display has one brightness for all of its days, so dimming would forget light that it has
-// given.
+// A display has one brightness for all of its days, including those that are past.
 fn require_unlit(schedule: Schedule) {
   if schedule.has_been_lit_by(calendar.today()) {
     fail error.conflict(
-      "That display has already been lit, so close it and book a dimmer one instead.",
+      "That display has already been lit, so dimming it would take back light that it has given.",
       code: "already_opened",
     )
   }

@@ -1163,6 +1163,7 @@ test "an earlier build's display with no open hours still works, and its entry c
     shown = staff.curator.get("/displays/1")
     expect shown.json_at("open_hours") == json.encode(week_of(0, 0))
     expect staff.curator.get("/displays").json_at("items.0") == shown.body
+    for lux in [60, 40] { expect verdict(set_lux(staff.curator, 1, lux)) == "200 true" }
     expect close(staff.curator, 1, "2041-04-30").status() == 204
     expect staff.curator.get("/displays/1").text_at("last_day") == "2041-04-30"
     expect staff.curator.delete("/displays/1").status() == 204
