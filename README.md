@@ -60,6 +60,9 @@ api $ann POST /checks '{"object_ids": [1], '"$when"'}'
 api $ann POST /displays '{"title": "Shawls", "case_id": 1, "object_ids": [1], '"$when"',
   "humidity": {"min": 45, "max": 55}, "lux": 50}'
 api $ann GET /objects/1/light/2040
+
+# Dimming it to 40 lux gives 1,760 of them back.
+api $ann PUT /displays/1/lux '{"lux": 40}'
 ```
 
 ## Routes
@@ -82,6 +85,7 @@ isn't done twice, unless it asks for a token.
 | `POST /cases`, `PUT /cases/:id` | conservator | Describes a case |
 | `POST /checks` | anyone | Compares a group with every case, and reserves nothing |
 | `POST /displays` | curator | Books a display, or answers 409 with `objections` |
+| `PUT /displays/:id/lux` | curator | Dims or brightens one, and shows it as it then is |
 | `DELETE /displays/:id` | curator | Cancels one that hasn't opened |
 | `POST /displays/:id/close` | curator | Gives one an earlier `last_day` |
 | `POST /rotation-checks` | anyone | Plans a rotation, and reserves nothing |
@@ -107,6 +111,20 @@ code `no_open_hours`. A case can hold any range inside its `humidity` whose ends
 - `suggested_split`: if no case is suitable, smaller `groups` with a case each, and the objects
   that are `left_out`. It takes the first fit, so a better division may exist.
 - `open_hours`: the hours that were counted in each year.
+
+## Dimming and brightening
+
+`PUT /displays/:id/lux` takes `lux` alone. The display's objects are charged for that brightness in
+place of the old, in each of its years. A rotation's turn is changed in the same way, by itself.
+
+- To be brightened, a display has to be cleared at the new brightness. Its own old light doesn't
+  count against it.
+- Dimming needs no clearance, but the case has to be able to give the new brightness.
+- A change that fails its test gets 409 `not_cleared`, with all the `objections` that the display
+  would have at the new brightness. Sending the brightness that it has changes nothing, and gets 200.
+- **A display that has already been lit can't be dimmed,** since that would forget light that its
+  objects have had. It gets 409 `already_opened`, so close it and book a dimmer one. It can be
+  brightened, and is then charged more for its past days too.
 
 ## Rotations
 
@@ -168,6 +186,11 @@ These are **proved**, for whatever objects, cases, displays and light were read 
 - No route removes a display from its first day on, or shortens one to end before today. One that's
   shortened is charged exactly for what's left of its new last year. Its earlier years keep their
   hours, and no year gains any or has fewer than it has already shown.
+- A display is only brightened if it's safe at the new brightness, by records that were read for its
+  case and dates in the same transaction. It's only dimmed to a brightness that its case can give,
+  and only if it has had no open hours up to and including today.
+- Each charge that a change of brightness sends the database is the new lux times that year's open
+  hours.
 - A plan's turns follow each other from its first day, with no gap and no overlap. They reach its
   last day, or else stop just before `uncovered_from`, on which no alternate could begin a turn.
 - Each planned turn has the staying objects and one alternate, ends on a permitted day, and is safe
@@ -185,11 +208,12 @@ The **database checks** these as each change is made, whatever code makes it:
 - No case or object is booked twice for a day.
 - A display has one charge for each of its objects and years, and no others. Each equals its lux
   times its open hours, which the database works out for itself.
-- A new charge, with the year's other light that isn't void, is within an assessed allowance. No
-  update raises a charge or moves it.
-- A display keeps its objects, first day, hours and lux, and can't be extended.
-- A display isn't deleted once it has opened, or shortened by a day that it has shown. The database
-  doesn't know the museum's zone, so it only protects a day from noon UTC on that day.
+- A charge that's new or raised, with the year's other light that isn't void, is within an assessed
+  allowance. No update moves a charge.
+- A display keeps its objects, first day and hours, and can't be extended.
+- A display isn't deleted once it has opened, dimmed once it has been lit, or shortened by a day that
+  it has shown. The database doesn't know the museum's zone, so it only protects a day from noon UTC
+  on that day.
 - A conservator's entry of light isn't deleted or altered, except to be voided once, with an account
   and a time. A display's own light is never void.
 - Each day of a rotation belongs to exactly one of its turns, and they're all in its case and within
@@ -199,7 +223,7 @@ The **database checks** these as each change is made, whatever code makes it:
 These are **only tested**:
 
 - Reading the records and bookings from the database, adding up an object's other light, the
-  statements that store a booking or end it, and writing the replies.
+  statements that store a booking, change its brightness or end it, and writing the replies.
 - That voiding marks the right entry with its conservator and time, and that the entry stays listed
   and is left out of `used`, checks, bookings and clearances. Generated steps are compared with a
   model.
@@ -211,10 +235,13 @@ These are **only tested**:
 - That a rotation books the turns that were planned, that closing or cancelling it picks the right
   turns, and that a turn can't be ended by itself. Booking, closing and cancelling one are tried
   under simulated faults, and in races with each other, with displays and with a conservator's changes.
+- That a change of brightness is accepted whenever it should be, and is judged on the display's own
+  objects with its old light left out. Generated changes are compared with a model. That it's made
+  whole or not at all is tried under simulated faults, and in races with other writes.
 - That a route applies the rules to the objects, case and dates that it was sent.
 - That an object, a material or a case isn't added again under a name that differs only in spacing
   or unseen characters, and nor is an object or a material in capitals.
-- Which day is today at the museum, for booking, cancelling, closing and listing.
+- Which day is today at the museum, for booking, dimming, cancelling, closing and listing.
 - The reasons that are given, and that a split uses each case and object once, and leaves out no
   object that a spare case would suit.
 - Who may do what, including that a conservator can't remove a display's light. A generated test
