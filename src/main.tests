@@ -2570,6 +2570,7 @@ fn set_up_staff(name: Str) -> Customer {
   spare = staff.add_object(assessment(made_of: ["lead", "oak"], keep_away_from: ["silver", "wool"]))
   _ = expose(staff.conservator, spare, 2027, 1_000)
   _ = staff.light_used(print)
+  _ = staff.curator.get("/objects?after={staff.curator.get("/objects?limit=1").text_at("next")}")
   _ = staff.check([print, spare])
   _ = set_lux(staff.curator, staff.book(east, [spare], may).int_at("id"), 60)
   _ = close(staff.curator, staff.book(east, [print]).int_at("id"), "2027-04-09")
