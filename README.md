@@ -168,40 +168,42 @@ humidity range lies within each one's. In each year, brightness times open hours
 light is within its allowance. Nothing that it must be kept from is in another object or in the
 case. The case is free, in service and able to keep the settings.
 
-These are **proved**, for whatever objects, cases, displays and light were read from the database:
+These are **proved**, for whatever objects, cases, displays and light were read from the database.
+That the right ones are read, with none left out, is only tested.
 
 - Each suitable case is safe at its humidity range and every brightness offered. Every case and
   setting that's safe is offered.
 - A year's open hours are the sum of its days' hours, and each day has those of its weekday.
 - A booking is only saved if it's safe, by records that were read for its dates in the same
-  transaction. A display has no objections exactly when it's safe.
-- No booking is saved whose week has no open hours, and the test of a week refuses no other.
+  transaction.
+- The clearance check finds an objection if a display is unsafe, and none if it's safe.
+- A week is refused as `no_open_hours` only if all seven days have 0 hours, and no booking is saved
+  with such a week.
 - A booking sends the database a charge for each of its objects in each of its years, and for no
   others. Each is the display's lux times that year's open hours.
-- The separations name every pair of assessed objects whose ranges don't meet, or of which one must
-  avoid a material in the other, and no other pair.
-- A split is suggested exactly when no case is suitable. The objects that each of its groups names
-  are safe together in its case, at its humidity range and every brightness offered. That assumes
-  that no two objects have the same id.
-- No route removes a display from its first day on, or shortens one to end before today. One that's
-  shortened is charged exactly for what's left of its new last year. Its earlier years keep their
-  hours, and no year gains any or has fewer than it has already shown.
+- The separations name every pair of assessed objects whose humidity ranges don't meet, or of which
+  one must avoid a material in the other, and no other pair.
+- A split is suggested exactly when no case is suitable. Each of its groups is safe in its case, at
+  its humidity range and every brightness offered. That assumes that no two objects have the same id.
+- A display can't be cancelled once its first day has come, or closed to end before today.
+- Closing a display early takes away only hours that are still to come. The charge for its new last
+  year is its lux times the hours that it keeps in that year.
 - A display is only brightened if it's safe at the new brightness, by records that were read for its
   case and dates in the same transaction. It's only dimmed to a brightness that its case can give,
   and only if it has had no open hours up to and including today.
 - Each charge that a change of brightness sends the database is the new lux times that year's open
-  hours.
+  hours. That no object or year is missed isn't proved, but the database checks it.
 - A plan's turns follow each other from its first day, with no gap and no overlap. They reach its
   last day, or else stop just before `uncovered_from`, on which no alternate could begin a turn.
 - Each planned turn has the staying objects and one alternate, ends on a permitted day, and is safe
-  with the light of all the earlier turns counted. No longer permitted turn would be safe, and nor
-  would any permitted turn of an alternate that's preferred to it.
+  with the light of all the earlier turns counted. It couldn't safely run to a later permitted day,
+  and no alternate ahead of its own could safely have begun a turn in its place.
 - A turn is saved and ended by the same code as any display, so what's proved of those holds for it.
   That it's still cleared by the stored records is checked for every turn, as it's booked.
 
-The proofs stop at the SQL. They know which function sends a statement and what that function was
-given, but not what the statement does. The claims about every route, in src/main.stet, cover the
-ways that src/access.stet now gives a curator to write to displays and their light.
+The proofs stop at the SQL. They cover what the program asks to have saved, but not what its
+statements then do. Those about saving, changing and ending a display hold for every route, as long as
+src/access.stet gets no new way to write to displays or their light.
 
 The **database checks** these as each change is made, whatever code makes it:
 
@@ -224,6 +226,8 @@ These are **only tested**:
 
 - Reading the records and bookings from the database, adding up an object's other light, the
   statements that store a booking, change its brightness or end it, and writing the replies.
+- That a safe booking is accepted, and that the `is_cleared` of a booked display or rotation is the
+  clearance check's answer for its own objects and today's records.
 - That voiding marks the right entry with its conservator and time, and that the entry stays listed
   and is left out of `used`, checks, bookings and clearances. Generated steps are compared with a
   model.
@@ -239,8 +243,9 @@ These are **only tested**:
   objects with its old light left out. Generated changes are compared with a model. That it's made
   whole or not at all is tried under simulated faults, and in races with other writes.
 - That a route applies the rules to the objects, case and dates that it was sent.
-- That an object, a material or a case isn't added again under a name that differs only in spacing
-  or unseen characters, and nor is an object or a material in capitals.
+- That the name of an object, a material or a case is refused if it has extra or unusual spaces, or
+  one of the common unseen characters. A few rare blanks still get through (REVIEWS.md). An object
+  or a material isn't added again in capitals.
 - Which day is today at the museum, for booking, dimming, cancelling, closing and listing.
 - The reasons that are given, and that a split uses each case and object once, and leaves out no
   object that a spare case would suit.
