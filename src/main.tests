@@ -1102,6 +1102,41 @@ fn Staff.expect_used(self, id: Int, used: Int) {
   }
 }
 
+// ## An entry's year
+test "light can't be entered under a short year" {
+  with_server(() => {
+    staff = open_textile_museum()
+    for year in [0, 40, 999] {
+      refused = expose(staff.conservator, shawl_id, year, 15_000)
+      expect refused.status() == 400 and refused.text_at("field") == "year"
+    }
+
+    expect staff.entries(shawl_id).int_at("items.size") == 0
+    for year in [1000, 2040, 9999] {
+      expect expose(staff.conservator, shawl_id, year, 15_000).status() == 201
+    }
+
+    in_march = with_week(booking(east_id, [shawl_id], march), week_of(8, 8))
+    refused = staff.curator.post("/displays", in_march)
+    expect refused.status() == 409 and objection(refused) == "light_allowance_exceeded"
+  })
+}
+
+test "an earlier build's entry under a short year is listed, counts in that year, and can be voided" {
+  inserts: List<Sql> = [
+    "insert into object values (1, 'A.1', 'Shawl', 'a.1')",
+    "insert into exposure values (1, 1, 40, 15000, 'loan', 1)",
+  ]
+
+  test_db.run(main, database.Migrations.steps[..33], inserts: inserts, () => {
+    staff = open_museum()
+    expect staff.entries(1).json_at("items")
+      == `[{"id":1,"year":40,"lux_hours":15000.00,"note":"loan","recorded_by":1}]`
+    expect staff.light_used(1, 40) == "15000.00"
+    expect void(staff.conservator, 1) == 204 and staff.light_used(1, 40) == "0.00"
+  })
+}
+
 // ## A week with no open hours
 test "a week with no open hours is refused, but dates that are all closed aren't" {
   with_server(() => {
