@@ -1122,6 +1122,27 @@ test "light can't be entered under a short year" {
   })
 }
 
+type MeantYear = Int where 1000 <= it <= 9999
+
+test "an entry that's accepted counts in the year that was meant, however many digits were typed" (
+  meant: MeantYear,
+) {
+  set_time_limit(5m)
+  with_server(() => {
+    staff = open_museum()
+    shawl = staff.add_unassessed()
+    var accepted = 0
+    for typed in [meant % 10, meant % 100, meant % 1000, meant, meant * 10] {
+      reply = expose(staff.conservator, shawl, typed, 1)
+      expect reply.status() == 201 or (typed != meant and reply.text_at("field") == "year")
+      if reply.status() == 201 { accepted += 1 }
+      expect staff.light_used(shawl, meant) == "{accepted}.00"
+    }
+
+    expect staff.entries(shawl).int_at("items.size") == 1
+  })
+}
+
 test "an earlier build's entry under a short year is listed, counts in that year, and can be voided" {
   inserts: List<Sql> = [
     "insert into object values (1, 'A.1', 'Shawl', 'a.1')",
