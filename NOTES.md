@@ -47,6 +47,8 @@
   as not cleared, and says why. Nobody is notified.
 - Any conservator may void an entry of light, but not a display's own. A void entry stays listed and
   counts for nothing. It can't be voided again or restored, so the light is entered afresh.
+- An entry of light that's already stored under a year before 1000 stays listed, shows in that year's
+  light, and can be voided.
 - Whether the objects fit in a case isn't checked.
 - An object's own materials don't count against it. Harm has a direction, but one direction is
   enough to separate a pair.

@@ -80,7 +80,7 @@ isn't done twice, unless it asks for a token.
 | `POST /materials` | conservator | Adds a name that assessments and cases may use |
 | `POST /objects` | anyone | Registers an object |
 | `PUT`, `DELETE /objects/:id/assessment` | conservator | Records or withdraws its assessment |
-| `POST /objects/:id/exposures` | conservator | Enters light from elsewhere: `year`, `lux_hours` and a `note` |
+| `POST /objects/:id/exposures` | conservator | Enters light from elsewhere: a `year` from 1000 to 9999, `lux_hours` and a `note` |
 | `DELETE /exposures/:id` | conservator | Makes such an entry void. It stays listed, with `voided_by` and `voided_at`, and counts for nothing |
 | `POST /cases`, `PUT /cases/:id` | conservator | Describes a case |
 | `POST /checks` | anyone | Compares a group with every case, and reserves nothing |
@@ -111,6 +111,12 @@ code `no_open_hours`. A case can hold any range inside its `humidity` whose ends
 - `suggested_split`: if no case is suitable, smaller `groups` with a case each, and the objects
   that are `left_out`. It takes the first fit, so a better division may exist.
 - `open_hours`: the hours that were counted in each year.
+
+## For conservators
+
+- **Check the year of an entry of light.** One outside 1000 to 9999 gets 400, but the service can't
+  tell that 2004 was meant for 2040, and the light then counts for nothing in 2040. Void such an
+  entry, and enter it again.
 
 ## Dimming and brightening
 
@@ -231,6 +237,7 @@ These are **only tested**:
 - That voiding marks the right entry with its conservator and time, and that the entry stays listed
   and is left out of `used`, checks, bookings and clearances. Generated steps are compared with a
   model.
+- That an entry of light is refused unless its year has four digits.
 - That a check refuses a week with no open hours, and that a stored display with one still works.
 - That an ended token is refused, even for a write that was already arriving, and that no reply has
   a token's hash.

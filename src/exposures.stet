@@ -19,9 +19,11 @@ pub fn add_routes(edit router: http.Router<User>) {
   router.query("GET /objects/:id/light/:year", show_balance)
 }
 
+// Light that's entered under 40 wouldn't count in 2040. A stored entry may still have such a year.
+type FullYear = Year where it >= 1000, "must be 1000 to 9999"
 type Note = Text where it.char_count() <= 500
 
-data NewExposure is Json { year: Year, lux_hours: Dose, note: Note = "" }
+data NewExposure is Json { year: FullYear, lux_hours: Dose, note: Note = "" }
 data Added is Json, Row { id: Int }
 
 // This is accepted even if it's over the allowance, since refusing it wouldn't undo the light.
