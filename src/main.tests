@@ -1929,6 +1929,61 @@ test "the turns that are still to come can be dimmed while a rotation runs" {
   })
 }
 
+// ## A display that has ended
+fn refusal(reply: Reply) -> Text { "{reply.status()} {reply.text_at("code")}" }
+
+test "a display can be brightened on its last day, and keeps that brightness from then on" {
+  with_server(() => {
+    staff = open_textile_museum()
+    (curator, id) = (staff.curator, staff.book_shawl(("2027-03-01", "2027-03-01")))
+    expect verdict(set_lux(curator, id, 60)) == "200 true"
+      and staff.light_used(shawl_id) == "480.00"
+    expect refusal(set_lux(curator, id, 50)) == "409 already_opened"
+
+    skip_days(1)
+    for lux in [300, 301, 50, 29] {
+      expect refusal(set_lux(curator, id, lux)) == "409 already_ended"
+    }
+
+    expect verdict(set_lux(curator, id, 60)) == "200 true"
+
+    // Its clearance makes no difference.
+    staff.set_allowance(shawl_id, 1)
+    expect refusal(set_lux(curator, id, 61)) == "409 already_ended"
+    expect verdict(set_lux(curator, id, 60)) == "200 false light_allowance_exceeded [1]"
+    expect curator.get("/displays/{id}").int_at("lux") == 60
+    expect staff.light_used(shawl_id) == "480.00"
+  })
+}
+
+test "a rotation's turn ends on its own last day" {
+  with_server(() => {
+    staff = open_textile_museum()
+    booked = book_rotation(staff.curator, rotation(dates: from_today))
+    ids = [0, 1].map(at => booked.int_at("turns.{at}.display_id"))
+    skip_days(37)  // It's 04-07, the first day of the veil's turn.
+    expect refusal(set_lux(staff.curator, ids[0], 51)) == "409 already_ended"
+    expect verdict(set_lux(staff.curator, ids[1], 51)) == "200 true"
+    expect staff.textile_light(2027) == "14800 9384 0 24184"
+  })
+}
+
+test "a display ends at the museum's midnight, even if it was closed early" {
+  (zone, until_midnight, eve) =
+    each(("Pacific/Pago_Pago", 2h, "2027-02-28"), ("Pacific/Kiritimati", 1h, "2027-03-01"))
+
+  test_db.run(main, database.Migrations.steps, settings: ["TIME_ZONE={zone}"], () => {
+    staff = open_textile_museum()
+    id = staff.book_shawl((eve, "2027-03-20"))
+    expect close(staff.curator, id, eve).status() == 204
+    skip(until_midnight - 5m)
+    expect verdict(set_lux(staff.curator, id, 51)) == "200 true"
+
+    skip(10m)
+    expect refusal(set_lux(staff.curator, id, 52)) == "409 already_ended"
+  })
+}
+
 // ## Brightness, against a model
 // Two displays have the shawl and the bowl. These are their hours in 2040 and in 2041.
 const model_hours = [[160, 0], [80, 160]]
