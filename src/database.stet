@@ -349,5 +349,12 @@ pub Migrations is db.Schema {
         """,
     ),
     db_rules.drop("charge_only_falls"),
+
+    // Its days are fixed by then too, so charge_is_exact keeps its light as it is.
+    db_rules.on_update(
+      "ended_display_keeps_lux",
+      "display",
+      "new.lux = old.lux or old.last_day >= (now() at time zone 'UTC' - interval '12 hours')::date",
+    ),
   ]
 }

@@ -90,6 +90,14 @@ claim before brightness.save(_, _, id, _, lux) inside db.change {
         and every year: Year { hours_shown(display.schedule.value, year, today) == 0 }))
 }
 
+// A display that has ended keeps its brightness and its light. The claims above already keep it
+// from being removed or shortened.
+claim before brightness.save(_, _, id, _, _) inside db.change {
+  last displays.find(_, id) returned display
+    and last calendar.today returned today
+    and today <= display.schedule.value.last_day
+}
+
 // There's no other way to write to a display, its objects or its light.
 claim never uses access.displays_for except [
   bookings.save,

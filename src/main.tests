@@ -2563,6 +2563,21 @@ test "the database refuses to dim a display once its first open day has begun ev
   })
 }
 
+test "the database refuses any other brightness once a display has ended everywhere" {
+  with_server(() => {
+    staff = open_museum()
+    (east, vase) = (staff.add_case(case("East")), staff.add_object())
+    shut_monday = with_week(booking(east, [vase], ("2027-03-01", "2027-03-01")), week_of(0, 8))
+    expect staff.curator.post("/displays", shut_monday).status() == 201
+
+    skip(day + 2h)  // It's 11:00 UTC on the next day.
+    expect relight_refused_by(51) is none
+    skip(2h)
+    for lux in [50, 52] { expect relight_refused_by(lux) == "ended_display_keeps_lux" }
+    expect relight_refused_by(51) is none
+  })
+}
+
 test "the database refuses to lose, alter or restore an entry, or to void a charge, from any code" {
   with_server(() => {
     staff = open_museum()
