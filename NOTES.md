@@ -1,12 +1,7 @@
 # Notes
 
 ## Open questions
-- **Should a display that has already been lit be dimmed for just its remaining days?** A change of
-  brightness is charged "in place of the old, in each of its years", so dimming such a display would
-  give back light that its objects have had, against rule 7. Until the owner decides, that's refused,
-  and the curator closes the display and books a dimmer one. Brightening one is charged for all of
-  its days, even the past ones, and then can't be undone. To do better, a display would have to keep
-  each brightness that it has had, with its dates.
+None.
 
 ## Rules that must always hold
 1. The humidity range that I'm given for a case lies within the range of every object in it.
@@ -29,8 +24,9 @@
 13. No turn is planned shorter than it could be, and no alternate is passed over that could have
     taken the turn.
 14. Brightening a display never takes an object over its allowance, in any year.
-15. A change of brightness is made for all of the display's objects and years, or for none, and one
-    that's refused changes nothing.
+15. A change of brightness is made for all of the display's objects and years, or for none.
+16. Once a display has ended, its brightness and the light charged for it never change.
+17. A request that's refused changes nothing.
 
 ## Other rules
 - Everyone who is signed in works for the one museum, and may read all of its objects, cases and
@@ -57,10 +53,10 @@
   isn't offered a dark case.
 - A case holds one display at a time, and a display's first and last days both count. To change its
   group or its humidity, cancel it or close it, and book another.
-- A display has been lit once it has had a day with open hours, and today counts. Dimming it then
-  gets 409 `already_opened`, or `not_cleared` if the case can't give that brightness either. Each
-  turn of a rotation goes by its own days.
-- A display can be brightened even after it has ended.
+- A display has been lit once it has had a day with open hours, and today counts. Until it ends,
+  dimming it then gets 409 `already_opened`, or `not_cleared` if the case can't give that brightness
+  either. Each turn of a rotation goes by its own days.
+- A display that has ended keeps its brightness even if it never had an open day.
 - A change of brightness alters the display's entries of light in place, so they keep their `id` and
   `recorded_by`. The old brightness, and who changed it, aren't kept.
 - The same weekly hours apply throughout a display. Holidays are charged as open days.

@@ -129,8 +129,11 @@ place of the old, in each of its years. A rotation's turn is changed in the same
 - A change that fails its test gets 409 `not_cleared`, with all the `objections` that the display
   would have at the new brightness. Sending the brightness that it has changes nothing, and gets 200.
 - **A display that has already been lit can't be dimmed,** since that would forget light that its
-  objects have had. It gets 409 `already_opened`, so close it and book a dimmer one. It can be
-  brightened, and is then charged more for its past days too.
+  objects have had. It gets 409 `already_opened`, so close it and book a dimmer one. Up to and
+  including its last day it can be brightened, and is then charged more for its past days too.
+- **A display that has ended keeps its brightness.** Once its last day is before today at the museum,
+  any other gets 409 `already_ended`, ahead of the tests above. A turn goes by its own last day. If a
+  display really was brighter, a conservator enters the difference.
 
 ## Rotations
 
@@ -197,6 +200,7 @@ That the right ones are read, with none left out, is only tested.
 - A display is only brightened if it's safe at the new brightness, by records that were read for its
   case and dates in the same transaction. It's only dimmed to a brightness that its case can give,
   and only if it has had no open hours up to and including today.
+- A display whose last day is before today isn't brightened, dimmed, closed or cancelled.
 - Each charge that a change of brightness sends the database is the new lux times that year's open
   hours. That no object or year is missed isn't proved, but the database checks it.
 - A plan's turns follow each other from its first day, with no gap and no overlap. They reach its
@@ -222,6 +226,7 @@ The **database checks** these as each change is made, whatever code makes it:
 - A display isn't deleted once it has opened, dimmed once it has been lit, or shortened by a day that
   it has shown. The database doesn't know the museum's zone, so it only protects a day from noon UTC
   on that day.
+- A display's brightness doesn't change from noon UTC on the day after its last.
 - A conservator's entry of light isn't deleted or altered, except to be voided once, with an account
   and a time. A display's own light is never void.
 - Each day of a rotation belongs to exactly one of its turns, and they're all in its case and within
@@ -253,7 +258,8 @@ These are **only tested**:
 - That the name of an object, a material or a case is refused if it has extra or unusual spaces, or
   one of the common unseen characters. A few rare blanks still get through (REVIEWS.md). An object
   or a material isn't added again in capitals.
-- Which day is today at the museum, for booking, dimming, cancelling, closing and listing.
+- Which day is today at the museum, for booking, changing a brightness, cancelling, closing and
+  listing.
 - The reasons that are given, and that a split uses each case and object once, and leaves out no
   object that a spare case would suit.
 - Who may do what, including that a conservator can't remove a display's light. A generated test

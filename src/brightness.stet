@@ -3,7 +3,7 @@
 import error
 import format
 import json { Json }
-import time { Year }
+import time { Date, Year }
 import server/db { Tx }
 import server/http
 import server/verbs { Verbs }
@@ -31,13 +31,18 @@ fn set_lux(curator: Curator, edit tx: Tx, id: Int, wanted: Wanted) -> http.Respo
   reviewed = displays.review(edit tx, changed)
   objections = reviewed.objections
 
+  today = calendar.today()
+  if lux != settings.lux and schedule.last_day < today {
+    fail error.conflict("That display has ended, so its brightness stays.", code: "already_ended")
+  }
+
   if lux > settings.lux and not objections.is_empty() { return bookings.not_cleared(objections) }
   if lux < settings.lux {
     if objections.any(objection => objection.reason == :case_cannot_give_lux) {
       return bookings.not_cleared(objections)
     }
 
-    require_unlit(schedule)
+    require_unlit(schedule, today)
   }
 
   if lux != settings.lux { save(edit tx, curator, id, schedule, lux) }
@@ -45,8 +50,8 @@ fn set_lux(curator: Curator, edit tx: Tx, id: Int, wanted: Wanted) -> http.Respo
 }
 
 // A display has one brightness for all of its days, including those that are past.
-fn require_unlit(schedule: Schedule) {
-  if schedule.has_been_lit_by(calendar.today()) {
+fn require_unlit(schedule: Schedule, today: Date) {
+  if schedule.has_been_lit_by(today) {
     fail error.conflict(
       "That display has already been lit, so dimming it would take back light that it has given.",
       code: "already_opened",

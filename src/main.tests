@@ -1872,7 +1872,7 @@ test "only a curator sets a display's brightness, and sends nothing else" {
 }
 
 test "a display that has been lit isn't dimmed, since its light would be forgotten" {
-  days_later = each(0, 19, 400)  // It's the first day, the last, or long after.
+  days_later = each(0, 19)  // It's the first day or the last.
   with_server(() => {
     staff = open_textile_museum()
     (curator, id) = (staff.curator, staff.book_shawl(("2027-03-01", "2027-03-20")))
@@ -1904,15 +1904,6 @@ test "a display can be dimmed until the museum's midnight before its first open 
 
     skip(10m)
     expect set_lux(staff.curator, id, 48).text_at("code") == "already_opened"
-  })
-}
-
-test "a display that ended without an open day can be dimmed" {
-  with_server(() => {
-    staff = open_textile_museum()
-    id = staff.book_shawl(("2027-03-01", "2027-03-01"), week_of(0, 8))
-    skip_days(10)
-    expect verdict(set_lux(staff.curator, id, 40)) == "200 true"
   })
 }
 
@@ -1953,6 +1944,21 @@ test "a display can be brightened on its last day, and keeps that brightness fro
     expect verdict(set_lux(curator, id, 60)) == "200 false light_allowance_exceeded [1]"
     expect curator.get("/displays/{id}").int_at("lux") == 60
     expect staff.light_used(shawl_id) == "480.00"
+  })
+}
+
+test "a display that ended long ago keeps its brightness, whether or not it was ever lit" {
+  (week, light) = each((week_of(8, 8), "400.00"), (week_of(0, 8), "0.00"))
+  with_server(() => {
+    staff = open_textile_museum()
+    id = staff.book_shawl(("2027-03-01", "2027-03-01"), week)
+    skip_days(400)
+    for lux in [29, 40, 60] {
+      expect refusal(set_lux(staff.curator, id, lux)) == "409 already_ended"
+    }
+
+    expect verdict(set_lux(staff.curator, id, 50)) == "200 true"
+    expect staff.light_used(shawl_id) == light
   })
 }
 
