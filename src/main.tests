@@ -186,6 +186,58 @@ test "an object that was stored without a key keeps its number to itself" {
   })
 }
 
+test "i, ı, I and İ are one letter in an accession number, but not in a material" {
+  with_server(() => {
+    con = hire("con", :conservator)
+    expect register(con, "Kazı.12").status() == 201
+    for twin in ["KAZI.12", "kazi.12", "KAZİ.12"] {
+      expect refusal(register(con, twin)) == "409 number_taken"
+    }
+
+    expect register(con, "Kazı.13").status() == 201
+    expect listed_numbers(con) == ["Kazı.12", "Kazı.13"]
+
+    for name in ["kırmızı", "kirmizi"] { expect add_material(con, name).status() == 204 }
+    expect con.get("/materials").json_at("items") == `[{"name":"kirmizi"},{"name":"kırmızı"}]`
+  })
+}
+
+fn listed_numbers(client: TestClient) -> List<Text> {
+  page = client.get("/objects")
+  List.filled_by(page.int_at("items.size"), at => page.text_at("items.{at}.accession_number"))
+}
+
+test "an earlier build's numbers stay as they are, even twins, and can't be registered again" {
+  inserts: List<Sql> = [
+    "insert into object values (90, 'Kazı.12', '', 'kazı.12'), (91, 'KAZI.12', '', 'kazi.12')",
+    "insert into object values (92, 'Kazı.20', '', 'kazı.20')",
+    "insert into object values (93, 'İzmir.3', '', 'i\u{307}zmir.3'), (94, 'ızmır.3', '', 'ızmır.3')",
+    "insert into object values (95, 'Çağrı.1', '', null), (96, 'ÇAĞRI.1', '', null)",
+    "insert into object values (97, 'Gefäß 1', '', null)",
+  ]
+
+  test_db.run(main, database.Migrations.steps[..33], inserts: inserts, () => {
+    ann = hire("ann", :curator)
+    for _ in 0..2 {
+      for twin in ["KAZI.20", "KAZİ.12", "IZMIR.3", "çağri.1", "GEFÄSS 1"] {
+        expect refusal(register(ann, twin)) == "409 number_taken"
+      }
+
+      expect listed_numbers(ann).join(", ")
+        == "Kazı.12, KAZI.12, Kazı.20, İzmir.3, ızmır.3, Çağrı.1, ÇAĞRI.1, Gefäß 1"
+      skip(1m)
+    }
+  })
+}
+
+test "when one number is registered in four spellings at once, one of them gets it" {
+  with_server(() => {
+    (ann, spellings) = (hire("ann", :curator), ["Kazı.12", "KAZI.12", "kazi.12", "KAZİ.12"])
+    statuses = tasks.map_index(4, at => register(ann, spellings[at]).status())
+    expect statuses.sorted() == [201, 409, 409, 409]
+  })
+}
+
 // ## Materials
 fn add_material(client: TestClient, name: Str) -> Reply {
   client.post("/materials", json.object().text("name", name).finish())
