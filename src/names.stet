@@ -11,3 +11,6 @@ fn is_plain(name: Str) -> Bool {
     and name == unicode.words(name).join(" ")
     and name == unicode.nfc(name)
 }
+
+// Two accession numbers are the same if they have the same key.
+pub fn number_key(number: Str) -> Text { unicode.name_key(number) }

@@ -2,7 +2,6 @@
 import error
 import json { Json }
 import sql { Row }
-import unicode
 import server/db { Page, Tx }
 import server/http { Created, SignedIn }
 import server/owned
@@ -27,7 +26,7 @@ data Object is Json, Row { id: Id<Objects>, accession_number: Text, title: Text 
 fn add_object(caller: Colleague, edit tx: Tx, new: NewObject) -> Created<Object> {
   added = tx.execute_one<Object>("""
     insert into {access.objects_to_add(caller)} (accession_number, number_key, title)
-    values ({new.accession_number}, {unicode.name_key(new.accession_number)}, {new.title})
+    values ({new.accession_number}, {names.number_key(new.accession_number)}, {new.title})
     on conflict do nothing returning *
     """)
   Created(added else fail error.conflict("That accession number is taken.", code: "number_taken"))
