@@ -26,7 +26,8 @@ None.
 14. Brightening a display never takes an object over its allowance, in any year.
 15. A change of brightness is made for all of the display's objects and years, or for none.
 16. Once a display has ended, its brightness and the light charged for it never change.
-17. A request that's refused changes nothing.
+17. An accession number can't be registered again by writing it in capitals or in small letters.
+18. A request that's refused changes nothing.
 
 ## Other rules
 - Everyone who is signed in works for the one museum, and may read all of its objects, cases and
@@ -76,8 +77,10 @@ None.
 - Planning stops at the first day that no alternate can take, even if later days could be covered.
 - Cancelling or closing a turn gets `part_of_rotation` whatever its dates are.
 - A rotation keeps only its turns. Its alternates, `changeover_day` and `min_days` aren't stored.
-- Accession numbers are unique, whatever their case. Materials are named in lower case, with ss for
-  ß, σ for ς and no ligatures, and have to be on the museum's list.
+- In an accession number, i, ı, I and İ count as one letter, with or without accents on it. That holds
+  against stored numbers too, and twins that are already stored both stay as they are.
+- Materials are named in lower case, with ss for ß, σ for ς and no ligatures, and have to be on the
+  museum's list. In a material, i and ı are different letters.
 - Accession numbers have no format. So "T.1", "T 1" and "Т.1" with a Cyrillic Т are three objects,
   each with its own allowance. Materials that look alike across alphabets are separate too.
 - An accession number, or the name of a material or a case, is refused if it has an unseen

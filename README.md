@@ -10,8 +10,8 @@ NOTES.md has the rules that must always hold, and those that the spec leaves to 
 
 ## Running it
 
-Postgres 14 or later has to be installed. This builds the server and runs it on a development
-database:
+Postgres 14 or later has to be installed, and the database has to be in UTF-8. This builds the server
+and runs it on a development database:
 
     export ADMIN_TOKEN=$(openssl rand -hex 16)
     stet run
@@ -22,6 +22,10 @@ in `Europe/Berlin`, or else UTC).
 
 A build from before light could be voided would count void entries. So stop any such copy when you
 upgrade. It won't start again on the upgraded database.
+
+As it starts, the server brings up to date the keys that it compares accession numbers by. The first
+time, that takes about a second for each 20,000 that change. A copy of an earlier build that's still
+running answers 500 to a new number with ı or İ in it.
 
 ## An example
 
@@ -168,7 +172,8 @@ An object that's registered twice has two allowances, and the service can't alwa
 
 - Accession numbers have no format. "T.1", "T 1" and "Т.1" with a Cyrillic Т are three objects.
 - Names that were stored before the present rules on spelling stay as they are, and may get a twin.
-  A stored "T.1" that ends in a no-break space doesn't stop a plain "T.1" from being registered.
+  A stored "T 1" with a no-break space doesn't stop a plain "T 1" from being registered.
+- Numbers such as "Kazı.12" and "KAZI.12" that were both stored by an earlier build stay two objects.
 
 ## What's proved, and what's tested
 
@@ -256,8 +261,9 @@ These are **only tested**:
   whole or not at all is tried under simulated faults, and in races with other writes.
 - That a route applies the rules to the objects, case and dates that it was sent.
 - That the name of an object, a material or a case is refused if it has extra or unusual spaces, or
-  one of the common unseen characters. A few rare blanks still get through (REVIEWS.md). An object
-  or a material isn't added again in capitals.
+  one of the common unseen characters. A few rare blanks still get through (REVIEWS.md).
+- That an object or a material isn't added again in capitals. An accession number's key is tried with
+  every letter that has a case, and numbers that earlier builds stored are tried after an upgrade.
 - Which day is today at the museum, for booking, changing a brightness, cancelling, closing and
   listing.
 - The reasons that are given, and that a split uses each case and object once, and leaves out no

@@ -142,6 +142,9 @@ pub fn objects() -> sql.Rows<Objects> { Objects.rows().read_only() }
 
 pub fn objects_to_add(_: Colleague) -> sql.Writable<Objects, sql.Everyone> { Objects.rows() }
 
+// This has no caller, since it's for the server's own use as it starts.
+pub fn objects_to_rekey() -> sql.Writable<Objects, sql.Everyone> { Objects.rows() }
+
 pub type MaterialNames {}
 MaterialNames is tables.Shared { name = "material" }
 

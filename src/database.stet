@@ -356,5 +356,13 @@ pub Migrations is db.Schema {
       "display",
       "new.lux = old.lux or old.last_day >= (now() at time zone 'UTC' - interval '12 hours')::date",
     ),
+
+    // A copy of an earlier build may still be serving after objects.update_keys has run. This keeps
+    // it from storing a key that names.number_key would have folded further.
+    db_rules.on_insert(
+      "number_key_is_folded",
+      "object",
+      "new.number_key is null or new.number_key !~ 'ı|i\u{307}'",
+    ),
   ]
 }

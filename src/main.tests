@@ -230,6 +230,16 @@ test "an earlier build's numbers stay as they are, even twins, and can't be regi
   })
 }
 
+test "every stored number gets its key, however many there are" {
+  inserts: List<Sql> = [
+    "insert into object select n, 'Kazı.' || n, '', 'kazı.' || n from generate_series(1, 2001) n",
+  ]
+
+  test_db.run(main, database.Migrations.steps[..33], inserts: inserts, () => {
+    expect test_db.rows("select id from object where number_key <> 'kazi.' || id").is_empty()
+  })
+}
+
 test "when one number is registered in four spellings at once, one of them gets it" {
   with_server(() => {
     (ann, spellings) = (hire("ann", :curator), ["Kazı.12", "KAZI.12", "kazi.12", "KAZİ.12"])
@@ -2720,6 +2730,18 @@ test "a database that already has displays takes the rules about their light" {
     staff = open_museum()
     expect staff.light_used(1) == "550.00"
     expect refused_by(["delete from exposure where id = 1"]) == "display_is_charged"
+  })
+}
+
+test "the database refuses a key that an earlier build would give a number, if that has changed" {
+  with_server(() => {
+    stale: List<Sql> = [
+      "insert into object values (90, 'Kazı.1', '', 'kazı.1')",
+      "insert into object values (90, 'İzmir.1', '', 'i\u{307}zmir.1')",
+    ]
+
+    for statement in stale { expect refused_by([statement]) == "number_key_is_folded" }
+    expect refused_by(["insert into object values (90, 'Ž.1', '', 'ž.1')"]) is none
   })
 }
 

@@ -12,5 +12,17 @@ fn is_plain(name: Str) -> Bool {
     and name == unicode.nfc(name)
 }
 
-// Two accession numbers are the same if they have the same key.
-pub fn number_key(number: Str) -> Text { unicode.name_key(number) }
+// Two accession numbers are the same if they have the same key. Turkish pairs ı with I and i with
+// İ, so all four are one letter here. `name_key` leaves ı alone, and makes İ an i with a second
+// dot.
+pub fn number_key(number: Str) -> Text {
+  var key = "", is_on_i = false
+  for char in unicode.nfd(unicode.name_key(number)).replace("ı", "i").chars {
+    if unicode.category(char) != :nonspacing_mark { is_on_i = char == 'i' }
+    if not (is_on_i and char == dot_above) { key.push_char(char) }
+  }
+
+  unicode.nfc(key)
+}
+
+const dot_above: Char = '\u{307}'
