@@ -460,6 +460,27 @@ test "nothing that's blank or unseen tells two names apart, wherever it's put" {
   })
 }
 
+test "a braille blank, a picture's place or a null notehead is refused in any name" {
+  blank = each("\u{2800}", "\u{fffc}", "\u{1d159}")
+  with_server(() => {
+    staff = open_museum()
+    (con, east) = (staff.conservator, "/cases/{staff.add_case(case("East"))}")
+    expect register(con, "T.1").status() == 201
+    for (number, material, case_name) in [
+      ("{blank}T.1", "{blank}wool", "{blank}West"),
+      ("T.{blank}1", "wo{blank}ol", "We{blank}st"),
+      ("T.1{blank}", "wool{blank}", "West{blank}"),
+    ] {
+      expect register(con, number).status() == 400 and add_material(con, material).status() == 400
+      expect con.post("/cases", case(case_name)).status() == 400
+      expect con.put(east, case(case_name)).status() == 400
+    }
+
+    expect listed_numbers(con) == ["T.1"] and con.get("/materials").int_at("items.size") == 4
+    expect con.get("/cases").int_at("items.size") == 1 and con.get(east).text_at("name") == "East"
+  })
+}
+
 test "a name may be in any script, and an accented letter has one spelling" {
   with_server(() => {
     con = hire("con", :conservator)
