@@ -449,10 +449,11 @@ test "nothing that's blank or unseen tells two names apart, wherever it's put" {
   spaces = " \t\n\u{85}\u{a0}\u{2009}\u{2028}\u{202f}\u{3000}"
   controls = "\u{1}\u{7f}\u{9f}\u{200e}\u{202c}\u{fff9}"
   without_width = "\u{ad}\u{34f}\u{200b}\u{200d}\u{2060}\u{3164}\u{fe0f}\u{feff}\u{e0020}"
+  drawn_as_nothing = "\u{115f}\u{1160}\u{2800}\u{ffa0}\u{fffc}\u{13441}\u{13442}\u{16fe4}\u{1d159}"
   (head, tail) = each(("", "old oak"), ("ol", "d oak"), ("old ", "oak"), ("old oak", ""))
   with_server(() => {
     con = hire("con", :conservator)
-    for char in (spaces + controls + without_width).chars {
+    for char in (spaces + controls + without_width + drawn_as_nothing).chars {
       name = "{head}{char}{tail}"
       expect add_each(con, name)
         == if name == "ol d oak" { (201, 204, 201) } else { (400, 400, 400) }
@@ -484,7 +485,7 @@ test "a braille blank, a picture's place or a null notehead is refused in any na
 test "a name may be in any script, and an accented letter has one spelling" {
   with_server(() => {
     con = hire("con", :conservator)
-    for name in ["ébène", "дуб", "漆", "ऊन", "so₂ (1921.4/a–c)"] {
+    for name in ["ébène", "дуб", "漆", "ऊन", "⠺⠕⠕⠇", "𓂀", "so₂ (1921.4/a–c)"] {
       expect add_each(con, name) == (201, 204, 201)
     }
 
