@@ -84,9 +84,11 @@ None.
 - Accession numbers have no format. So "T.1", "T 1" and "Т.1" with a Cyrillic Т are three objects,
   each with its own allowance. Materials that look alike across alphabets are separate too.
 - An accession number, or the name of a material or a case, is refused if it has an unseen
-  character (even a joiner), an accent that's detached from its letter (it has to be in NFC), or any
-  space but single ordinary ones between its words.
-- Names that were stored before those rules on spelling stay as they are, and may get a twin.
+  character (even a joiner), a blank one (U+2800, U+FFFC, U+13441, U+13442, U+16FE4 or U+1D159), an
+  accent that's detached from its letter (it has to be in NFC), or any space but single ordinary ones
+  between its words.
+- Names that were stored before those rules on spelling stay as they are, and may get a twin. A case
+  with such a name has to be given a plain one when it's next changed.
 - Objects, cases and materials aren't deleted. A case is retired by taking it out of service.
 - `GET /healthz` says that the server is up, and doesn't ask the database.
 - A group has at most 200 objects, a list of materials 50, and the museum 2,000 cases. A display's

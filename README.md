@@ -261,7 +261,7 @@ These are **only tested**:
   whole or not at all is tried under simulated faults, and in races with other writes.
 - That a route applies the rules to the objects, case and dates that it was sent.
 - That the name of an object, a material or a case is refused if it has extra or unusual spaces, or
-  one of the common unseen characters. A few rare blanks still get through (REVIEWS.md).
+  an unseen or blank character. Unicode has no list of the blank ones, so they were picked by hand.
 - That an object or a material isn't added again in capitals. An accession number's key is tried with
   every letter that has a case, and numbers that earlier builds stored are tried after an upgrade.
 - Which day is today at the museum, for booking, changing a brightness, cancelling, closing and

@@ -512,6 +512,24 @@ test "records whose stored names aren't plain can still be read and used" {
   })
 }
 
+test "an earlier build's names with a blank stay as they are, and can be used" {
+  inserts: List<Sql> = [
+    "insert into object values (90, 'T.1\u{2800}', '', 't.1\u{2800}')",
+    "insert into material values ('wool\u{2800}')",
+    "insert into display_case values (1, 'East\u{2800}', 30, 70, 4, 30, 300, array[]::text[], true)",
+  ]
+
+  test_db.run(main, database.Migrations.steps[..33], inserts: inserts, () => {
+    staff = open_museum()
+    con = staff.conservator
+    expect listed_numbers(con) == ["T.1\u{2800}"]
+    expect con.put("/objects/90/assessment", assessment(made_of: ["wool\u{2800}"])).status() == 204
+    expect con.get("/cases").text_at("items.0.name") == "East\u{2800}"
+    expect staff.check([90]).text_at("suitable_cases.0.case_name") == "East\u{2800}"
+    expect con.put("/cases/1", case("East")).status() == 204
+  })
+}
+
 // ## Checks
 // These are 100 hours each.
 const april = ("2027-04-01", "2027-04-10")

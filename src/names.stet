@@ -7,10 +7,22 @@ pub type PlainName = Text
   where is_plain(it), "can't have extra or unusual spaces, unseen characters or detached accents"
 
 fn is_plain(name: Str) -> Bool {
-  name.chars.all(char => unicode.is_printable(char) and not unicode.is_default_ignorable(char))
+  name.chars.all(char => unicode.is_printable(char) and not is_unseen(char))
     and name == unicode.words(name).join(" ")
     and name == unicode.nfc(name)
 }
+
+fn is_unseen(char: Char) -> Bool { unicode.is_default_ignorable(char) or blanks.has(char) }
+
+// These are drawn as nothing, though Unicode counts them as ordinary symbols, letters and marks.
+const blanks: List<Char> = [
+  '\u{2800}',   // braille pattern blank
+  '\u{fffc}',   // stands for a picture in pasted text
+  '\u{13441}',  // Egyptian hieroglyph full blank
+  '\u{13442}',  // Egyptian hieroglyph half blank
+  '\u{16fe4}',  // Khitan small script filler
+  '\u{1d159}',  // musical symbol null notehead
+]
 
 // Two accession numbers are the same if they have the same key. Turkish pairs ı with I and i with
 // İ, so all four are one letter here. `name_key` leaves ı alone, and makes İ an i with a second
