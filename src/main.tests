@@ -493,6 +493,25 @@ test "a name may be in any script, and an accented letter has one spelling" {
   })
 }
 
+test "ĳ and its like are refused in a material, and are two letters in an accession number" {
+  with_server(() => {
+    con = hire("con", :conservator)
+    for name in ["\u{133}zer", "\u{1c9}uska"] {
+      refused = add_material(con, name)
+      expect refused.status() == 400 and refused.text_at("error").contains("no ligatures")
+    }
+
+    for name in ["ijzer", "œil", "æs", "m²"] { expect add_material(con, name).status() == 204 }
+    for number in ["Rijk.1", "T.12", "T.1²", "Œ.1", "OE.1", "Æ.1", "AE.1"] {
+      expect register(con, number).status() == 201
+    }
+
+    for twin in ["R\u{133}k.1", "R\u{132}K.1"] {
+      expect refusal(register(con, twin)) == "409 number_taken"
+    }
+  })
+}
+
 test "records whose stored names aren't plain can still be read and used" {
   inserts: List<Sql> = [
     "insert into object values (1, 'A  1', 'Vase')",
@@ -527,6 +546,22 @@ test "an earlier build's names with a blank stay as they are, and can be used" {
     expect con.get("/cases").text_at("items.0.name") == "East\u{2800}"
     expect staff.check([90]).text_at("suitable_cases.0.case_name") == "East\u{2800}"
     expect con.put("/cases/1", case("East")).status() == 204
+  })
+}
+
+test "an earlier build's names with a ligature stay as they are, and can be used" {
+  inserts: List<Sql> = [
+    "insert into object values (90, 'R\u{133}k.1', '', 'r\u{133}k.1')",
+    "insert into material values ('\u{133}zer')",
+  ]
+
+  test_db.run(main, database.Migrations.steps[..33], inserts: inserts, () => {
+    con = hire("con", :conservator)
+    expect refusal(register(con, "R\u{132}K.1")) == "409 number_taken"
+    expect listed_numbers(con) == ["R\u{133}k.1"]
+    expect con.get("/materials").text_at("items.0.name") == "\u{133}zer"
+    assessed_as = assessment(made_of: ["\u{133}zer"], keep_away_from: ["\u{133}zer"])
+    expect con.put("/objects/90/assessment", assessed_as).status() == 204
   })
 }
 
