@@ -6,6 +6,7 @@ import sim
 import sql
 import tasks
 import time { Date }
+import unicode
 import server/access_test { Customer }
 import server/db { Db, Schema }
 import server/request_search
@@ -508,6 +509,31 @@ test "ĳ and its like are refused in a material, and are two letters in an acces
 
     for twin in ["R\u{133}k.1", "R\u{132}K.1"] {
       expect refusal(register(con, twin)) == "409 number_taken"
+    }
+  })
+}
+
+// Returns each character that Unicode says is several Latin letters in one, with those letters.
+fn latin_ligatures() -> List<(Text, Text)> {
+  samples.all_chars()
+    .filter(char => unicode.is_letter(char) and unicode.script(char) == :latin)
+    .map(char => ("{char}", unicode.nfkc("{char}")))
+    .filter(
+      ((_, letters)) => letters.char_count() > 1
+        and letters.chars.all(char => unicode.is_letter(char))
+    )
+}
+
+test "no Latin ligature makes a material or an accession number new" {
+  ligatures = latin_ligatures()
+  expect ligatures.size >= 20
+  with_server(() => {
+    con = hire("con", :conservator)
+    for at, (ligature, letters) in ligatures {
+      expect add_material(con, unicode.lower(letters)).status() == 204
+      expect add_material(con, ligature).status() == 400
+      expect register(con, "{letters}.{at}").status() == 201
+      expect register(con, "{ligature}.{at}").status() == 409
     }
   })
 }

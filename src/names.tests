@@ -1,11 +1,4 @@
-fn all_chars() -> List<Char> {
-  var chars = List<Char>()
-  for code in 0..0x110000 {
-    if Char.of(u32(code)) is some(char) { chars.push(char) }
-  }
-
-  chars
-}
+import ./samples
 
 // Returns it in capitals and in small letters, by most languages' rules and by Turkish ones.
 fn recasings(number: Str) -> List<Text> {
@@ -22,7 +15,8 @@ fn recasings(number: Str) -> List<Text> {
 
 test "every letter, with or without accents, is the same in capitals and in small letters" {
   accents = each("", "\u{301}", "\u{307}", "\u{323}", "\u{328}\u{307}", "\u{307}\u{301}")
-  for letter in all_chars().filter(char => unicode.is_upper(char) or unicode.is_lower(char)) {
+  for letter in samples.all_chars()
+      .filter(char => unicode.is_upper(char) or unicode.is_lower(char)) {
     number = unicode.nfc("{letter}{accents}.1")
     for twin in recasings(number) { expect number_key(twin) == number_key(number) }
   }

@@ -99,3 +99,12 @@ pub fn Cases.list(self) -> List<Case> {
     case(at + 1, range, sketch.span, 30 + 20 * sketch.dimmest, names(sketch.made_of))
   })
 }
+
+pub fn all_chars() -> List<Char> {
+  var chars = List<Char>()
+  for code in 0..0x110000 {
+    if Char.of(u32(code)) is some(char) { chars.push(char) }
+  }
+
+  chars
+}
