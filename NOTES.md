@@ -1,7 +1,10 @@
 # Notes
 
 ## Open questions
-None.
+- **Should other characters that stand for several letters count as those letters?** Every Latin
+  ligature does. Arabic and Hebrew ones such as U+FEFB, the Catalan ŀ, the numeral Ⅳ and full-width
+  letters don't, so each makes a material or an accession number new. Unicode's rule for all of them
+  would also make "T.1²" the same as "T.12", which the owner has ruled out.
 
 ## Rules that must always hold
 1. The humidity range that I'm given for a case lies within the range of every object in it.
@@ -81,6 +84,8 @@ None.
   against stored numbers too, and twins that are already stored both stay as they are.
 - Materials are named in lower case, with ss for ß, σ for ς and no ligatures, and have to be on the
   museum's list. In a material, i and ı are different letters.
+- ĳ, ǆ, ǉ, ǌ and ǳ are ligatures, like ﬂ, and in an accession number each counts as its letters. æ and
+  œ are letters of their own, and ² isn't 2.
 - Accession numbers have no format. So "T.1", "T 1" and "Т.1" with a Cyrillic Т are three objects,
   each with its own allowance. Materials that look alike across alphabets are separate too.
 - An accession number, or the name of a material or a case, is refused if it has an unseen

@@ -25,7 +25,7 @@ upgrade. It won't start again on the upgraded database.
 
 As it starts, the server brings up to date the keys that it compares accession numbers by. The first
 time, that takes about a second for each 20,000 that change. A copy of an earlier build that's still
-running answers 500 to a new number with ı or İ in it.
+running answers 500 to a new number with ı, İ or a ligature such as ĳ in it.
 
 ## An example
 
@@ -264,6 +264,7 @@ These are **only tested**:
   an unseen or blank character. Unicode has no list of the blank ones, so they were picked by hand.
 - That an object or a material isn't added again in capitals. An accession number's key is tried with
   every letter that has a case, and numbers that earlier builds stored are tried after an upgrade.
+- That each Latin ligature is refused in a material, and counts as its letters in an accession number.
 - Which day is today at the museum, for booking, changing a brightness, cancelling, closing and
   listing.
 - The reasons that are given, and that a split uses each case and object once, and leaves out no

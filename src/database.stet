@@ -364,5 +364,10 @@ pub Migrations is db.Schema {
       "object",
       "new.number_key is null or new.number_key !~ 'ı|i\u{307}'",
     ),
+    db_rules.on_insert(
+      "number_key_has_no_ligature",
+      "object",
+      "new.number_key is null or new.number_key !~ 'ĳ|ǆ|ǉ|ǌ|ǳ'",
+    ),
   ]
 }

@@ -2842,6 +2842,8 @@ test "the database refuses a key that an earlier build would give a number, if t
     ]
 
     for statement in stale { expect refused_by([statement]) == "number_key_is_folded" }
+    expect refused_by(["insert into object values (90, 'R\u{133}k.1', '', 'r\u{133}k.1')"])
+      == "number_key_has_no_ligature"
     expect refused_by(["insert into object values (90, 'Ž.1', '', 'ž.1')"]) is none
   })
 }

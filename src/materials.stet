@@ -3,7 +3,6 @@
 import error
 import json { Json }
 import sql { Row }
-import unicode
 import server/db { Page, Tx }
 import server/http { SignedIn }
 import server/owned
@@ -29,7 +28,7 @@ data NewMaterial is Json { name: NewName }
 
 // Adding one that's already on the list changes nothing.
 fn add_material(conservator: Conservator, edit tx: Tx, new: NewMaterial) {
-  if new.name != unicode.name_key(new.name) {
+  if new.name != names.folded(new.name) {
     fail error.with_field(
       error.bad_request("must be in lower case, with ss for ß, σ for ς and no ligatures"),
       "name",

@@ -24,12 +24,22 @@ const blanks: List<Char> = [
   '\u{1d159}',  // musical symbol null notehead
 ]
 
+// Returns it in lower case, with ss for ß, σ for ς and its ligatures spelled out. `name_key` spells
+// out all of the Latin ones but these five. NFKC of the whole name would also turn m² into m2.
+pub fn folded(name: Str) -> Text {
+  var spelling = unicode.name_key(name)
+  for ligature in ["ĳ", "ǆ", "ǉ", "ǌ", "ǳ"] {
+    spelling = spelling.replace(ligature, unicode.nfkc(ligature))
+  }
+
+  spelling
+}
+
 // Two accession numbers are the same if they have the same key. Turkish pairs ı with I and i with
-// İ, so all four are one letter here. `name_key` leaves ı alone, and makes İ an i with a second
-// dot.
+// İ, so all four are one letter here. Folding leaves ı alone, and makes İ an i with a second dot.
 pub fn number_key(number: Str) -> Text {
   var key = "", is_on_i = false
-  for char in unicode.nfd(unicode.name_key(number)).replace("ı", "i").chars {
+  for char in unicode.nfd(folded(number)).replace("ı", "i").chars {
     if unicode.category(char) != :nonspacing_mark { is_on_i = char == 'i' }
     if not (is_on_i and char == dot_above) { key.push_char(char) }
   }
