@@ -52,7 +52,7 @@
 - Whether the objects fit in a case isn't checked.
 - An object's own materials don't count against it. Harm has a direction, but one direction is
   enough to separate a pair.
-- An assessment doesn't expire. A new one replaces the last, which isn't kept.
+- An assessment doesn't expire, and one that has been replaced isn't kept.
 - A case's lighting has a dimmest setting of at least 1 lux, so an object whose allowance is spent
   isn't offered a dark case.
 - A case holds one display at a time, and a display's first and last days both count. To change its

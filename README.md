@@ -121,6 +121,9 @@ code `no_open_hours`. A case can hold any range inside its `humidity` whose ends
 - **Check the year of an entry of light.** One outside 1000 to 9999 gets 400, but the service can't
   tell that 2004 was meant for 2040, and the light then counts for nothing in 2040. Void such an
   entry, and enter it again.
+- **The assessment that's saved last replaces the other whole,** even if it was made from an old
+  copy. What a colleague has added since, such as a material in `keep_away_from`, is lost without a
+  warning. So read an assessment again just before you save it.
 
 ## Dimming and brightening
 
