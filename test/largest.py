@@ -111,6 +111,15 @@ def run():
     listed = every_page(curator, "/accounts")[4:]
     assert [(account["id"], account["can_sign_in"]) for account in listed] == [(n, n % 2 == 0) for n in added]
 
+    # The longest accession number arrives in twelve spellings at once, and one of them gets it.
+    def register(n):
+        number = "iıIİ"[n % 4] * 50 + "Ǆǅǆ"[n // 4] * 50
+        return send(curator, "POST", "/objects", {"accession_number": number, "title": "é" * 500})[0]
+
+    with ThreadPoolExecutor(12) as pool:
+        statuses = sorted(pool.map(register, range(12)))
+    assert statuses == [201] + [409] * 11, statuses
+
     # Twelve bookings of 5,000 lux-hours each arrive at once, and there's room for three.
     assess(objects[:1], inert, harmful, yearly_lux_hours=15_000)
 
