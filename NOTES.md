@@ -1,10 +1,10 @@
 # Notes
 
 ## Open questions
-- **Should other characters that stand for several letters count as those letters?** Every Latin
-  ligature does. Arabic and Hebrew ones such as U+FEFB, the Catalan ŀ, the numeral Ⅳ and full-width
-  letters don't, so each makes a material or an accession number new. Unicode's rule for all of them
-  would also make "T.1²" the same as "T.12", which the owner has ruled out.
+- **Should other characters that stand for several letters count as those letters?** The Latin
+  ligatures that Unicode spells out do. Arabic ones such as U+FEFB, the Catalan ŀ and the numeral Ⅳ
+  don't, so each makes a material or an accession number new. Unicode's rule for all of them would
+  also make "T.1²" the same as "T.12", which the owner has ruled out.
 
 ## Rules that must always hold
 1. The humidity range that I'm given for a case lies within the range of every object in it.
@@ -80,8 +80,8 @@
 - Planning stops at the first day that no alternate can take, even if later days could be covered.
 - Cancelling or closing a turn gets `part_of_rotation` whatever its dates are.
 - A rotation keeps only its turns. Its alternates, `changeover_day` and `min_days` aren't stored.
-- In an accession number, i, ı, I and İ count as one letter, with or without accents on it. That holds
-  against stored numbers too, and twins that are already stored both stay as they are.
+- In an accession number, i, ı, I and İ count as one letter, though í is another. That holds against
+  stored numbers too, and twins that are already stored both stay as they are.
 - Materials are named in lower case, with ss for ß, σ for ς and no ligatures, and have to be on the
   museum's list. In a material, i and ı are different letters.
 - ĳ, ǆ, ǉ, ǌ and ǳ are ligatures, like ﬂ, and in an accession number each counts as its letters. æ and

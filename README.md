@@ -267,7 +267,8 @@ These are **only tested**:
   an unseen or blank character. Unicode has no list of the blank ones, so they were picked by hand.
 - That an object or a material isn't added again in capitals. An accession number's key is tried with
   every letter that has a case, and numbers that earlier builds stored are tried after an upgrade.
-- That each Latin ligature is refused in a material, and counts as its letters in an accession number.
+- That each Latin ligature that Unicode spells out, such as ﬂ or ĳ, is refused in a material, and
+  counts as its letters in an accession number.
 - Which day is today at the museum, for booking, changing a brightness, cancelling, closing and
   listing.
 - The reasons that are given, and that a split uses each case and object once, and leaves out no
