@@ -81,7 +81,7 @@ isn't done twice, unless it asks for a token.
 | `GET /accounts` | anyone | Gives each account's `id`, `name`, `role` and `can_sign_in` |
 | `POST /accounts/:id/token` | admin | Issues a token, and ends the account's last one. Account 1 gets 409, since its token is `ADMIN_TOKEN` |
 | `DELETE /accounts/:id/token` | admin | Ends the account's token, if it has one. Account 1 gets 409 |
-| `POST /materials` | conservator | Adds a name that assessments and cases may use |
+| `POST /materials` | conservator | Adds a name to the list of materials. Assessments and cases may only use those |
 | `POST /objects` | anyone | Registers an object |
 | `PUT`, `DELETE /objects/:id/assessment` | conservator | Records or withdraws its assessment |
 | `POST /objects/:id/exposures` | conservator | Enters light from elsewhere: a `year` from 1000 to 9999, `lux_hours` and a `note` |
@@ -113,7 +113,7 @@ code `no_open_hours`. A case can hold any range inside its `humidity` whose ends
 - `separations`: each object that can't be with some others, which ones, and why.
 - `unsuitable_cases`: each case that's ruled out, why, and by which objects.
 - `suggested_split`: if no case is suitable, smaller `groups` with a case each, and the objects
-  that are `left_out`. It takes the first fit, so a better division may exist.
+  that are `left_out`.
 - `open_hours`: the hours that were counted in each year.
 
 ## For conservators
@@ -155,8 +155,8 @@ A plan takes a booking's `case_id`, `first_day`, `last_day`, `open_hours`, `humi
 A turn is a display of the staying objects with one alternate. It may always end on `last_day`. It
 may end earlier only if it has lasted `min_days`, and the next day is a `changeover_day`, if one is
 given. Each turn goes to the first alternate whose shortest permitted turn would be cleared, counting
-the light of the earlier turns, and lasts as long as it can. So an alternate may return. The plan
-never looks ahead, and **another order of the alternates may cover more days.** The reply has:
+the light of the earlier turns, and lasts as long as it can. So an alternate may return. The reply
+has:
 
 - `turns`: each with its `alternate`, `object_ids`, `first_day` and `last_day`.
 - `passed_over`: each try that failed, with its `alternate`, its `day` and the `objections` to its
@@ -169,14 +169,43 @@ A plan that needs over 50 turns gets 400, with the code `too_many_turns`.
 each with a `display_id`. A turn is an ordinary display that also shows its `rotation_id`, but
 cancelling or closing it by itself gets 409 `part_of_rotation`. Changed records never move a turn.
 
-## Limits on names
+## Limits
 
-An object that's registered twice has two allowances, and the service can't always tell:
+### Sizes
+
+- A group or a rotation has at most 200 objects, and a list of materials at most 50 names.
+- The museum has at most 2,000 cases.
+- A display's last year is at most 25 after its first.
+- A rotation has at most 20 alternates and 50 turns.
+- An allowance or an entry of light is at most a billion lux-hours.
+
+### Displays and their light
+
+- The service doesn't check whether the objects fit in a case.
+- The same weekly hours apply throughout a display, so holidays are charged as open days.
+- Closed days are the curator's word. A display whose dates all fall on closed days is charged nothing.
+- Nobody is notified when a display loses its clearance.
+- A suggested split takes the first fit, so it may leave out an object that there's room for.
+- A rotation's plan never looks ahead, so another order of the alternates may cover more days.
+
+### Records and accounts
+
+- Objects, cases and materials can't be deleted. A case is retired by taking it out of service.
+- An admin is trusted. An admin can issue a token for a conservator's account and then assess with
+  it, and the record names only that conservator.
+
+### Names
+
+An object that's registered twice has two allowances, and an object that's kept away from one
+spelling of a material isn't kept from another. The service can't always tell that two names are one:
 
 - Accession numbers have no format. "T.1", "T 1" and "Т.1" with a Cyrillic Т are three objects.
-- Names that were stored before the present rules on spelling stay as they are, and may get a twin.
-  A stored "T 1" with a no-break space doesn't stop a plain "T 1" from being registered.
-- Numbers such as "Kazı.12" and "KAZI.12" that were both stored by an earlier build stay two objects.
+  Materials that look alike across alphabets are separate too.
+- Arabic ligatures such as U+FEFB, the Catalan ŀ and numerals such as Ⅳ make a name new. So "IV.1"
+  and "Ⅳ.1" are two objects, and "col·la" and "coŀla" are two materials.
+- A name that was stored before the present rules on spelling may get a twin. A stored "T 1" with a
+  no-break space doesn't stop a plain "T 1" from being registered.
+- Numbers such as "Kazı.12" and "KAZI.12" that were both stored by an earlier build are two objects.
 
 ## What's proved, and what's tested
 
