@@ -178,19 +178,27 @@ cancelling or closing it by itself gets 409 `part_of_rotation`. Changed records 
 - A display's last year is at most 25 after its first.
 - A rotation has at most 20 alternates and 50 turns.
 - An allowance or an entry of light is at most a billion lux-hours.
+- The very largest rotations, of about 200 objects and 50 turns, may get 503 while others are booking.
 
 ### Displays and their light
 
 - The service doesn't check whether the objects fit in a case.
 - The same weekly hours apply throughout a display, so holidays are charged as open days.
 - Closed days are the curator's word. A display whose dates all fall on closed days is charged nothing.
-- Nobody is notified when a display loses its clearance.
+- A display over New Year draws on two allowances, so an object can have nearly two years' light in
+  one stretch.
+- Nobody is notified when a display loses its clearance, and the list of displays can't be narrowed
+  to those that have lost it. Look at each one's `is_cleared`.
+- An object in a running display can't be booked elsewhere until tomorrow, even if it's in danger,
+  since the earliest that the display can be closed is today.
 - A suggested split takes the first fit, so it may leave out an object that there's room for.
 - A rotation's plan never looks ahead, so another order of the alternates may cover more days.
 
 ### Records and accounts
 
 - Objects, cases and materials can't be deleted. A case is retired by taking it out of service.
+- A mistyped accession number can't be corrected. Registering the right one makes a second object,
+  with none of the first one's light or bookings.
 - An admin is trusted. An admin can issue a token for a conservator's account and then assess with
   it, and the record names only that conservator.
 
