@@ -10,35 +10,28 @@ import unicode
 import server/access_test { Customer }
 import server/db { Db, Schema }
 import server/request_search
-import server/scenarios { Reply, TestClient, anonymous, as_user, day, kill, start, wait }
+import server/scenarios { Reply, TestClient, anonymous, day, wait }
 import server/test_db
 import ./conditions { Lux, LuxHours }
 import ./samples
-import ./schedule { DailyHours, Week }
+import ./schedule { Week }
+import ./scenes/helpers {
+  Staff, add_material, admin, admin_token, april, assessment, book_rotation, booking, bowl_id,
+  cap_id, case, close, close_rotation, doll_id, east_id, expose, fan_id, from_today, hire, march,
+  may, objection, open_museum, open_textile_museum, passed_over, plan, proposal, range, refusal,
+  register, rotation, set_lux, shawl_id, skip, skip_days, spoon_id, turns, veil_id, verdict, void,
+  week_of, west_id, with_token, with_week,
+}
 
 with scenarios
-
-const admin_token: Str = "the admin's token for tests"
 
 // The test database accepts any client, so its password is empty.
 with Keys, KeyChecks =
   FakeKeys.with_keys([("DATABASE_URL", "".bytes), ("ADMIN_TOKEN", admin_token.bytes)])
 
-fn with_server(scene: fn()) { test_db.run(main, database.Migrations.steps, scene) }
+pub fn with_server(scene: fn()) { test_db.run(main, database.Migrations.steps, scene) }
 
 // ## Accounts
-fn with_token(name: Str, token: Str) -> TestClient {
-  as_user(name).with_header("authorization", "Bearer {token}")
-}
-
-fn admin() -> TestClient { with_token("admin", admin_token) }
-
-fn hire(name: Str, role: Role) -> TestClient {
-  body = json.object().text("name", name).text("role", role.name).finish()
-  id = admin().post("/accounts", body).int_at("id")
-  with_token(name, admin().post("/accounts/{id}/token", "").text_at("token"))
-}
-
 test "only an admin hands out tokens, and a new token ends the last one" {
   with_server(() => {
     ann = hire("ann", each(Role.curator, Role.conservator))
@@ -151,11 +144,6 @@ test "when two admins end each other's tokens at once, one of them stays in" {
 }
 
 // ## Objects
-fn register(client: TestClient, number: Str) -> Reply {
-  body = json.object().text("accession_number", number).text("title", "Object {number}")
-  client.post("/objects", body.finish())
-}
-
 test "an object can't be registered twice" {
   with_server(() => {
     ann = hire("ann", :curator)
@@ -250,10 +238,6 @@ test "when one number is registered in four spellings at once, one of them gets 
 }
 
 // ## Materials
-fn add_material(client: TestClient, name: Str) -> Reply {
-  client.post("/materials", json.object().text("name", name).finish())
-}
-
 test "only a conservator adds a material, and each has one spelling" {
   with_server(() => {
     (ann, con) = (hire("ann", :curator), hire("con", :conservator))
@@ -283,44 +267,6 @@ test "a material that's refused in lower case is told how to be spelled" {
 }
 
 // ## Assessments
-data Staff { curator: TestClient, conservator: TestClient }
-
-fn open_museum() -> Staff {
-  staff = Staff { curator: hire("ann", :curator), conservator: hire("con", :conservator) }
-  for name in ["lead", "oak", "silver", "wool"] {
-    expect add_material(staff.conservator, name).status() == 204
-  }
-
-  staff
-}
-
-fn range(ends: (Int, Int)) -> Text { json.object().put("min", ends.0).put("max", ends.1).finish() }
-
-fn assessment(
-  humidity: (Int, Int) = (40, 60),
-  lux_hours: Int = 1_000_000,
-  made_of: List<Text> = [],
-  keep_away_from: List<Text> = [],
-) -> Text {
-  json
-    .object()
-    .object("humidity", json.object().put("min", humidity.0).put("max", humidity.1))
-    .put("yearly_lux_hours", lux_hours)
-    .put("made_of", made_of)
-    .put("keep_away_from", keep_away_from)
-    .finish()
-}
-
-fn Staff.add_unassessed(self) -> Int {
-  register(@curator, "A.{@curator.get("/objects").int_at("items.size")}").int_at("id")
-}
-
-fn Staff.add_object(self, assessed_as: Str = assessment()) -> Int {
-  id = @add_unassessed()
-  expect @conservator.put("/objects/{id}/assessment", assessed_as).status() == 204
-  id
-}
-
 test "only a conservator records, replaces or withdraws an assessment" {
   with_server(() => {
     staff = open_museum()
@@ -374,28 +320,6 @@ test "conservators can list the objects that still need an assessment" {
 }
 
 // ## Cases
-fn case(
-  name: Str,
-  humidity: (Int, Int) = (30, 70),
-  span: Int = 4,
-  lux: (Int, Int) = (30, 300),
-  made_of: List<Text> = [],
-  is_in_service: Bool = true,
-) -> Text {
-  json.object()
-    .text("name", name)
-    .object("humidity", json.object().put("min", humidity.0).put("max", humidity.1))
-    .put("narrowest_humidity_span", span)
-    .object("lux", json.object().put("min", lux.0).put("max", lux.1))
-    .put("made_of", made_of)
-    .put("is_in_service", is_in_service)
-    .finish()
-}
-
-fn Staff.add_case(self, described_as: Str) -> Int {
-  @conservator.post("/cases", described_as).int_at("id")
-}
-
 test "only a conservator adds or changes a case" {
   with_server(() => {
     staff = open_museum()
@@ -592,21 +516,6 @@ test "an earlier build's names with a ligature stay as they are, and can be used
 }
 
 // ## Checks
-// These are 100 hours each.
-const april = ("2027-04-01", "2027-04-10")
-
-fn proposal(object_ids: List<Int>, dates: (Str, Str)) -> json.Writer {
-  json.object()
-    .put("object_ids", object_ids)
-    .text("first_day", dates.0)
-    .text("last_day", dates.1)
-    .put("open_hours", samples.hundred_hours().open_hours)
-}
-
-fn Staff.check(self, object_ids: List<Int>, dates: (Str, Str) = april) -> Reply {
-  @curator.post("/checks", proposal(object_ids, dates).finish())
-}
-
 test "a check gives the suitable cases with their settings, and says why the others aren't" {
   with_server(() => {
     staff = open_museum()
@@ -690,15 +599,6 @@ test "a proposal that makes no sense is refused" {
 }
 
 // ## Light from elsewhere
-fn expose(client: TestClient, id: Int, year: Int, lux_hours: Int) -> Reply {
-  body = json.object().put("year", year).put("lux_hours", lux_hours).text("note", "On loan")
-  client.post("/objects/{id}/exposures", body.finish())
-}
-
-fn Staff.light_used(self, id: Int, year: Int = 2027) -> Text {
-  @curator.get("/objects/{id}/light/{year}").json_at("used")
-}
-
 test "light from elsewhere is taken from that object's allowance for that year" {
   with_server(() => {
     staff = open_museum()
@@ -742,32 +642,6 @@ test "voiding an entry leaves all other light as it was" {
 }
 
 // ## Bookings
-const may = ("2027-05-01", "2027-05-10")
-
-fn booking(case_id: Int, object_ids: List<Int>, dates: (Str, Str) = april, lux: Int = 50) -> Text {
-  proposal(object_ids, dates)
-    .text("title", "Treasures")
-    .put("case_id", case_id)
-    .object("humidity", json.object().put("min", 45).put("max", 55))
-    .put("lux", lux)
-    .finish()
-}
-
-fn Staff.book(
-  self,
-  case_id: Int,
-  object_ids: List<Int>,
-  dates: (Str, Str) = april,
-  lux: Int = 50,
-) -> Reply {
-  @curator.post("/displays", booking(case_id, object_ids, dates, lux))
-}
-
-fn objection(reply: Reply) -> Text {
-  expect reply.int_at("objections.size") == 1
-  reply.text_at("objections.0.reason")
-}
-
 test "only a curator books, and only what's cleared" {
   with_server(() => {
     staff = open_museum()
@@ -959,19 +833,6 @@ test "displays are listed by object, by case and by date" {
 }
 
 // ## Cancelling and closing
-// Time passes quickest while the server is off.
-fn skip(time: Duration) {
-  kill()
-  wait(time)
-  start([])
-}
-
-fn skip_days(days: Int) { skip(day * days) }
-
-fn close(client: TestClient, id: Int, last_day: Str) -> Reply {
-  client.post("/displays/{id}/close", json.object().text("last_day", last_day).finish())
-}
-
 test "cancelling gives back the case, the objects and the light of that display alone" {
   with_server(() => {
     staff = open_museum()
@@ -1083,29 +944,6 @@ test "booking, cancelling, closing and listing all turn over at the museum's mid
 }
 
 // ## Void light
-const march = ("2040-03-01", "2040-03-20")  // 160 hours, at 8 a day
-
-fn week_of(monday: DailyHours, others: DailyHours) -> Week {
-  Week {
-    monday,
-    tuesday: others,
-    wednesday: others,
-    thursday: others,
-    friday: others,
-    saturday: others,
-    sunday: others,
-  }
-}
-
-// Returns a proposal or a booking with other hours than the usual ten a day.
-fn with_week(body: Str, week: Week) -> Text {
-  body.replace(json.encode(samples.hundred_hours().open_hours), json.encode(week))
-}
-
-fn void(client: TestClient, entry: Int) -> Int { client.delete("/exposures/{entry}").status() }
-
-fn Staff.entries(self, id: Int) -> Reply { @curator.get("/objects/{id}/exposures") }
-
 test "a void entry stays on record, says who voided it and when, and counts for nothing" {
   with_server(() => {
     staff = open_museum()
@@ -1396,83 +1234,6 @@ test "an earlier build's display with no open hours still works, and its entry c
 }
 
 // ## Planning rotations
-const east_id = 1
-const west_id = 2
-
-// These are the ids that `open_textile_museum` gives its objects.
-const shawl_id = 1
-const veil_id = 2
-const cap_id = 3
-const fan_id = 4
-const bowl_id = 5
-const spoon_id = 6
-const doll_id = 7
-
-fn open_textile_museum() -> Staff {
-  staff = open_museum()
-  for name in ["East", "West"] { _ = staff.add_case(case(name)) }
-  for assessed_as in [
-    assessment((45, 55), 15_000, made_of: ["wool"]),
-    assessment((45, 55), 15_000),
-    assessment((45, 55), 15_000),
-    assessment((45, 55), 20_000),
-    assessment((45, 55)),
-    assessment((45, 55), keep_away_from: ["wool"]),
-  ] {
-    _ = staff.add_object(assessed_as)
-  }
-
-  expect staff.add_unassessed() == doll_id
-  staff
-}
-
-// Each day takes 400 lux-hours.
-fn rotation(
-  staying: List<Int> = [bowl_id],
-  alternates: List<List<Int>> = [[shawl_id], [veil_id], [cap_id]],
-  dates: (Str, Str) = ("2040-03-01", "2040-05-31"),
-  case_id: Int = east_id,
-  week: Week = week_of(8, 8),
-) -> json.Writer {
-  json.object()
-    .put("case_id", case_id)
-    .put("object_ids", staying)
-    .put("alternates", alternates)
-    .text("first_day", dates.0)
-    .text("last_day", dates.1)
-    .put("open_hours", week)
-    .object("humidity", json.object().put("min", 45).put("max", 55))
-    .put("lux", 50)
-}
-
-fn plan(client: TestClient, take body: json.Writer) -> Reply {
-  client.post("/rotation-checks", body.finish())
-}
-
-// Returns each turn's objects and days, without their year.
-fn turns(reply: Reply) -> Text {
-  List
-    .filled_by(reply.int_at("turns.size"), at => {
-      days = ["first_day", "last_day"].map(name => copy reply.text_at("turns.{at}.{name}")[5..])
-      "{reply.json_at("turns.{at}.object_ids")} {days.join(" to ")}"
-    })
-    .join(", ")
-}
-
-// Returns each failed try's alternate, day and objections.
-fn passed_over(reply: Reply) -> List<Text> {
-  List.filled_by(reply.int_at("passed_over.size"), at => {
-    path = "passed_over.{at}"
-    objections = List.filled_by(reply.int_at("{path}.objections.size"), nth => {
-      one = "{path}.objections.{nth}"
-      "{reply.text_at("{one}.reason")} {reply.json_at("{one}.object_ids")}"
-    })
-
-    date = reply.text_at("{path}.day")
-    "{reply.int_at("{path}.alternate")} on {date[5..]}: {objections.join(", ")}"
-  })
-}
-
 test "each alternate takes a turn until its light runs out, and nothing is booked" {
   with_server(() => {
     staff = open_textile_museum()
@@ -1621,17 +1382,6 @@ test "a rotation that needs over fifty turns is refused" {
 }
 
 // ## Booking rotations
-fn book_rotation(client: TestClient, take body: json.Writer) -> Reply {
-  client.post("/rotations", body.text("title", "Textiles").finish())
-}
-
-// Returns the light that the shawl, the veil, the cap and the bowl have used.
-fn Staff.textile_light(self, year: Int = 2040) -> Text {
-  [shawl_id, veil_id, cap_id, bowl_id]
-    .map(id => copy @light_used(id, year).trim_suffix(".00"))
-    .join(" ")
-}
-
 test "only a curator books a rotation, and each turn is a display that can't be ended by itself" {
   with_server(() => {
     staff = open_textile_museum()
@@ -1777,10 +1527,6 @@ fn listed_ids(page: Reply) -> List<Int> {
 }
 
 // ## Cancelling and closing rotations
-fn close_rotation(client: TestClient, id: Int, last_day: Str) -> Reply {
-  client.post("/rotations/{id}/close", json.object().text("last_day", last_day).finish())
-}
-
 test "closing a rotation drops its later turns, and cancelling it drops them all" {
   with_server(() => {
     staff = open_textile_museum()
@@ -1837,8 +1583,6 @@ test "a rotation can be closed on any of its days, however short that makes the 
   })
 }
 
-const from_today = ("2027-03-01", "2027-04-29")
-
 test "a rotation that opens today can't be cancelled, but can be closed today" {
   with_server(() => {
     staff = open_textile_museum()
@@ -1870,31 +1614,6 @@ test "a rotation keeps the light of every turn that has been shown" {
 }
 
 // ## Dimming and brightening
-fn set_lux(client: TestClient, id: Int, lux: Int) -> Reply {
-  client.put("/displays/{id}/lux", json.object().put("lux", lux).finish())
-}
-
-// Books the shawl and the bowl in East, at 50 lux.
-fn Staff.book_shawl(self, dates: (Str, Str) = march, week: Week = week_of(8, 8)) -> Int {
-  body = with_week(booking(east_id, [shawl_id, bowl_id], dates), week)
-  @curator.post("/displays", body).int_at("id")
-}
-
-// Returns the status, and the code or whether it's cleared, and the objections.
-fn verdict(reply: Reply) -> Text {
-  outcome = if reply.status() == 200 { reply.json_at("is_cleared") } else { reply.text_at("code") }
-  objections = List.filled_by(reply.int_at("objections.size"), at => {
-    " {reply.text_at("objections.{at}.reason")} {reply.json_at("objections.{at}.object_ids")}"
-  })
-
-  "{reply.status()} {outcome}{objections.join(",")}"
-}
-
-fn Staff.set_allowance(self, id: Int, lux_hours: Int) {
-  expect @conservator.put("/objects/{id}/assessment", assessment((45, 55), lux_hours)).status()
-    == 204
-}
-
 test "dimming a display gives light back at once, and changes nothing else" {
   with_server(() => {
     staff = open_textile_museum()
@@ -2084,8 +1803,6 @@ test "the turns that are still to come can be dimmed while a rotation runs" {
 }
 
 // ## A display that has ended
-fn refusal(reply: Reply) -> Text { "{reply.status()} {reply.text_at("code")}" }
-
 test "a display can be brightened on its last day, and keeps that brightness from then on" {
   with_server(() => {
     staff = open_textile_museum()
