@@ -31,6 +31,42 @@ with Keys, KeyChecks =
 
 pub fn with_server(scene: fn()) { test_db.run(main, database.Migrations.steps, scene) }
 
+pub fn with_server_in(zone: Str, scene: fn()) {
+  test_db.run(main, database.Migrations.steps, settings: ["TIME_ZONE={zone}"], scene)
+}
+
+// The builds whose stored rows the server has to take over.
+pub type Build =
+  // It booked displays, but stored no key for an accession number, and could give the first admin
+  // a token. Its database had no rule that a charge is exact.
+  | before_number_keys
+
+  // It deleted an entry of light instead of voiding it, and booked a week with no open hours.
+  | before_voiding
+
+  // It accepted blanks and ĳ in a name, and light under a short year. Its keys told ı from i.
+  | before_stricter_names
+
+  | current
+
+fn Build.migrations(self) -> List<db.Step> {
+  steps = database.Migrations.steps
+  count = match self {
+    :before_number_keys => 10     // up to display_within_allowance
+    :before_voiding => 20         // up to first_admin_has_no_token
+    :before_stricter_names => 33  // up to the drop of charge_only_falls
+    :current => steps.size
+  }
+
+  steps[..count]
+}
+
+// Starts the server on a database in which that build has stored some rows. The server runs the
+// later migrations itself.
+pub fn with_rows_from(build: Build, inserts: [Sql], scene: fn()) {
+  test_db.run(main, build.migrations(), inserts: inserts, scene)
+}
+
 // ## Accounts
 test "only an admin hands out tokens, and a new token ends the last one" {
   with_server(() => {
@@ -170,7 +206,7 @@ test "an accession number is the same in capitals, in any alphabet" {
 
 test "an object that was stored without a key keeps its number to itself" {
   inserts: List<Sql> = ["insert into object values (90, 'A.1', 'Vase')"]
-  test_db.run(main, database.Migrations.steps[..10], inserts: inserts, () => {
+  with_rows_from(:before_number_keys, inserts, () => {
     expect register(hire("ann", :curator), "a.1").text_at("code") == "number_taken"
   })
 }
@@ -205,7 +241,7 @@ test "an earlier build's numbers stay as they are, even twins, and can't be regi
     "insert into object values (97, 'Gefäß 1', '', null)",
   ]
 
-  test_db.run(main, database.Migrations.steps[..33], inserts: inserts, () => {
+  with_rows_from(:before_stricter_names, inserts, () => {
     ann = hire("ann", :curator)
     for _ in 0..2 {
       for twin in ["KAZI.20", "KAZİ.12", "IZMIR.3", "çağri.1", "GEFÄSS 1"] {
@@ -224,7 +260,7 @@ test "every stored number gets its key, however many there are" {
     "insert into object select n, 'Kazı.' || n, '', 'kazı.' || n from generate_series(1, 2001) n",
   ]
 
-  test_db.run(main, database.Migrations.steps[..33], inserts: inserts, () => {
+  with_rows_from(:before_stricter_names, inserts, () => {
     expect test_db.rows("select id from object where number_key <> 'kazi.' || id").is_empty()
   })
 }
@@ -469,7 +505,7 @@ test "records whose stored names aren't plain can still be read and used" {
     "insert into display_case values (1, 'East ', 30, 70, 4, 30, 300, array['old  oak'], true)",
   ]
 
-  test_db.run(main, database.Migrations.steps, inserts: inserts, () => {
+  with_rows_from(:current, inserts, () => {
     staff = open_museum()
     expect staff.curator.get("/materials").contains("old  oak")
     expect staff.conservator.put("/objects/1/assessment", assessment(keep_away_from: ["old  oak"]))
@@ -488,7 +524,7 @@ test "an earlier build's names with a blank stay as they are, and can be used" {
     "insert into display_case values (1, 'East\u{2800}', 30, 70, 4, 30, 300, array[]::text[], true)",
   ]
 
-  test_db.run(main, database.Migrations.steps[..33], inserts: inserts, () => {
+  with_rows_from(:before_stricter_names, inserts, () => {
     staff = open_museum()
     con = staff.conservator
     expect listed_numbers(con) == ["T.1\u{2800}"]
@@ -505,7 +541,7 @@ test "an earlier build's names with a ligature stay as they are, and can be used
     "insert into material values ('\u{133}zer')",
   ]
 
-  test_db.run(main, database.Migrations.steps[..33], inserts: inserts, () => {
+  with_rows_from(:before_stricter_names, inserts, () => {
     con = hire("con", :conservator)
     expect refusal(register(con, "R\u{132}K.1")) == "409 number_taken"
     expect listed_numbers(con) == ["R\u{133}k.1"]
@@ -902,7 +938,7 @@ test "when curators close a display at the same time, it's charged to the earlie
 
 test "a display opens by the museum's date, and not by UTC's" {
   // It's 09:00 UTC on the first of March, which is still February in Pago Pago.
-  test_db.run(main, database.Migrations.steps, settings: ["TIME_ZONE=Pacific/Pago_Pago"], () => {
+  with_server_in("Pacific/Pago_Pago", () => {
     staff = open_museum()
     (east, vase) = (staff.add_case(case("East")), staff.add_object())
     id = staff.book(east, [vase], ("2027-03-01", "2027-03-10")).int_at("id")
@@ -917,7 +953,7 @@ test "booking, cancelling, closing and listing all turn over at the museum's mid
     ("Europe/Berlin", day * 30 + 13h, "2027-03-31", "2027-04-01"),  // on summer time by then
   )
 
-  test_db.run(main, database.Migrations.steps, settings: ["TIME_ZONE={zone}"], () => {
+  with_server_in(zone, () => {
     staff = open_museum()
     (east, west) = (staff.add_case(case("East")), staff.add_case(case("West")))
     (vase, bowl, later) = (staff.add_object(), staff.add_object(), "2027-04-10")
@@ -1150,7 +1186,7 @@ test "an earlier build's entry under a short year is listed, counts in that year
     "insert into exposure values (1, 1, 40, 15000, 'loan', 1)",
   ]
 
-  test_db.run(main, database.Migrations.steps[..33], inserts: inserts, () => {
+  with_rows_from(:before_stricter_names, inserts, () => {
     staff = open_museum()
     expect staff.entries(1).json_at("items")
       == `[{"id":1,"year":40,"lux_hours":15000.00,"note":"loan","recorded_by":1}]`
@@ -1215,7 +1251,7 @@ test "an earlier build's display with no open hours still works, and its entry c
     "insert into exposure values (2, 1, 2041, 12000, 'loan', 1, null)",
   ]
 
-  test_db.run(main, database.Migrations.steps[..20], inserts: inserts, () => {
+  with_rows_from(:before_voiding, inserts, () => {
     staff = open_museum()
     shown = staff.curator.get("/displays/1")
     expect shown.json_at("open_hours") == json.encode(week_of(0, 0))
@@ -1777,7 +1813,7 @@ test "a display can be dimmed until the museum's midnight before its first open 
     ("Pacific/Kiritimati", 1h, "2027-03-01", week_of(0, 8)),  // It's shut on that Monday.
   )
 
-  test_db.run(main, database.Migrations.steps, settings: ["TIME_ZONE={zone}"], () => {
+  with_server_in(zone, () => {
     staff = open_textile_museum()
     id = staff.book_shawl((eve, "2027-03-20"), week)
     skip(until_midnight - 5m)
@@ -1858,7 +1894,7 @@ test "a display ends at the museum's midnight, even if it was closed early" {
   (zone, until_midnight, eve) =
     each(("Pacific/Pago_Pago", 2h, "2027-02-28"), ("Pacific/Kiritimati", 1h, "2027-03-01"))
 
-  test_db.run(main, database.Migrations.steps, settings: ["TIME_ZONE={zone}"], () => {
+  with_server_in(zone, () => {
     staff = open_textile_museum()
     id = staff.book_shawl((eve, "2027-03-20"))
     expect close(staff.curator, id, eve).status() == 204
@@ -2544,7 +2580,7 @@ test "a database that already has displays takes the rules about their light" {
     "insert into exposure values (3, 1, 0, 7, 'Postgres has no year 0', 1, null)",
   ]
 
-  test_db.run(main, database.Migrations.steps[..10], inserts: inserts, () => {
+  with_rows_from(:before_number_keys, inserts, () => {
     staff = open_museum()
     expect staff.light_used(1) == "550.00"
     expect refused_by(["delete from exposure where id = 1"]) == "display_is_charged"
@@ -2571,7 +2607,7 @@ test "the database holds no token for the first admin, not even one from an earl
     "insert into account values (90, 'deputy', 'admin', sha256('second'))",
   ]
 
-  test_db.run(main, database.Migrations.steps[..10], inserts: inserts, () => {
+  with_rows_from(:before_number_keys, inserts, () => {
     expect with_token("first", "first").get("/objects").status() == 401
     expect with_token("deputy", "second").get("/objects").status() == 200
     expect refused_by(["update account set token_hash = sha256('first') where id = 1"])
