@@ -20,7 +20,7 @@ import ./scenes/helpers {
   cap_id, case, close, close_rotation, doll_id, east_id, expose, fan_id, from_today, hire, march,
   may, objection, open_museum, open_textile_museum, passed_over, plan, proposal, range, refusal,
   register, rotation, set_lux, shawl_id, skip, skip_days, spoon_id, turns, veil_id, verdict, void,
-  week_of, west_id, with_token, with_week,
+  week_of, west_id, with_token,
 }
 
 with scenarios
@@ -793,11 +793,19 @@ test "each day's hours are stored and charged as that day's" {
   with_server(() => {
     staff = open_museum()
     (east, vase) = (staff.add_case(case("East")), staff.add_object())
-    week = `{"monday":0.00,"tuesday":1.25,"wednesday":2.00,"thursday":3.00,"friday":4.00,"saturday":5.00,"sunday":6.00}`
-    body = booking(east, [vase], ("2027-03-01", "2027-03-02"))
-      .replace(json.encode(samples.hundred_hours().open_hours), week)
-    id = staff.curator.post("/displays", body).int_at("id")
-    expect staff.curator.get("/displays/{id}").json_at("open_hours") == week
+    week = Week {
+      monday: 0,
+      tuesday: 1.25,
+      wednesday: 2,
+      thursday: 3,
+      friday: 4,
+      saturday: 5,
+      sunday: 6,
+    }
+
+    id = staff.book(east, [vase], ("2027-03-01", "2027-03-02"), week: week).int_at("id")
+    expect staff.curator.get("/displays/{id}").json_at("open_hours")
+      == `{"monday":0.00,"tuesday":1.25,"wednesday":2.00,"thursday":3.00,"friday":4.00,"saturday":5.00,"sunday":6.00}`
     expect staff.light_used(vase) == "62.50"
   })
 }
@@ -985,7 +993,7 @@ test "a void entry stays on record, says who voided it and when, and counts for 
     staff = open_museum()
     (first, second) = (staff.conservator, hire("cal", :conservator))
     (east, shawl) = (staff.add_case(case("East")), staff.add_object(assessment((45, 55), 15_000)))
-    in_march = with_week(booking(east, [shawl], march), week_of(8, 8))
+    in_march = booking(east, [shawl], march, week: week_of(8, 8))
     balance = "/objects/{shawl}/light/2040"
 
     lent = first.post("/objects/{shawl}/exposures", `{"year":2040,"lux_hours":12000,"note":"loan"}`)
@@ -1003,7 +1011,7 @@ test "a void entry stays on record, says who voided it and when, and counts for 
         + "\"voided_at\":\"{voided_at}\"}"
     expect first.get(balance).body
       == `{"year":2040,"used":0.00,"allowance":15000.00,"left":15000.00}`
-    advice = first.post("/checks", with_week(proposal([shawl], march).finish(), week_of(8, 8)))
+    advice = first.post("/checks", proposal([shawl], march, week_of(8, 8)).finish())
     expect advice.json_at("suitable_cases.0.lux") == range((30, 93))
     booked = staff.curator.post("/displays", in_march)
     expect booked.status() == 201 and staff.light_used(shawl, 2040) == "8000.00"
@@ -1153,8 +1161,7 @@ test "light can't be entered under a short year" {
       expect expose(staff.conservator, shawl_id, year, 15_000).status() == 201
     }
 
-    in_march = with_week(booking(east_id, [shawl_id], march), week_of(8, 8))
-    refused = staff.curator.post("/displays", in_march)
+    refused = staff.book(east_id, [shawl_id], march, week: week_of(8, 8))
     expect refused.status() == 409 and objection(refused) == "light_allowance_exceeded"
   })
 }
@@ -1201,11 +1208,10 @@ test "a week with no open hours is refused, but dates that are all closed aren't
     staff = open_museum()
     (east, shawl) = (staff.add_case(case("East")), staff.add_object(assessment((45, 55), 15_000)))
     spring = ("2041-03-01", "2041-05-31")
-    for (path, body) in [
-      ("/checks", proposal([shawl], spring).finish()),
-      ("/displays", booking(east, [shawl], spring)),
+    for refused in [
+      staff.check([shawl], spring, week_of(0, 0)),
+      staff.book(east, [shawl], spring, week: week_of(0, 0)),
     ] {
-      refused = staff.curator.post(path, with_week(body, week_of(0, 0)))
       expect refused.status() == 400
       expect refused.text_at("field") == "open_hours" and refused.text_at("code") == "no_open_hours"
     }
@@ -1214,8 +1220,8 @@ test "a week with no open hours is refused, but dates that are all closed aren't
 
     // A closed Monday needs none of the allowance.
     expect expose(staff.conservator, shawl, 2040, 15_000).status() == 201
-    monday = with_week(booking(east, [shawl], ("2040-04-02", "2040-04-02")), week_of(0, 8))
-    expect staff.curator.post("/displays", monday).status() == 201
+    monday = ("2040-04-02", "2040-04-02")
+    expect staff.book(east, [shawl], monday, week: week_of(0, 8)).status() == 201
     expect staff.light_used(shawl, 2040) == "15000.00"
   })
 }
@@ -1224,15 +1230,19 @@ test "the least time on any one day is enough for a week" {
   with_server(() => {
     staff = open_museum()
     (east, vase) = (staff.add_case(case("East")), staff.add_object())
-    for at, name in ["monday", "tuesday", "wednesday", "thursday", "friday", "saturday", "sunday"] {
+    shut = week_of(0, 0)
+    for at, barely_open in [
+      Week { ..shut, monday: 0.01 },
+      Week { ..shut, tuesday: 0.01 },
+      Week { ..shut, wednesday: 0.01 },
+      Week { ..shut, thursday: 0.01 },
+      Week { ..shut, friday: 0.01 },
+      Week { ..shut, saturday: 0.01 },
+      Week { ..shut, sunday: 0.01 },
+    ] {
       (first, last) = ("{2030 + at}-04-01", "{2030 + at}-04-07")
-      for (path, body, status) in [
-        ("/checks", proposal([vase], (first, last)).finish(), 200),
-        ("/displays", booking(east, [vase], (first, last)), 201),
-      ] {
-        barely_open = with_week(body, week_of(0, 0)).replace("{name}\":0.00", "{name}\":0.01")
-        expect staff.curator.post(path, barely_open).status() == status
-      }
+      expect staff.check([vase], (first, last), barely_open).status() == 200
+      expect staff.book(east, [vase], (first, last), week: barely_open).status() == 201
     }
   })
 }
@@ -1318,8 +1328,8 @@ test "an alternate returns with a new year's allowance" {
 test "a plan works around an object's other booking, unless the turn would be too short" {
   with_server(() => {
     staff = open_textile_museum()
-    in_west = with_week(booking(west_id, [veil_id], ("2040-04-20", "2040-04-22")), week_of(8, 8))
-    expect staff.curator.post("/displays", in_west).status() == 201
+    in_west = staff.book(west_id, [veil_id], ("2040-04-20", "2040-04-22"), week: week_of(8, 8))
+    expect in_west.status() == 201
     expect turns(plan(staff.curator, rotation()))
       == "[1,5] 03-01 to 04-06, [2,5] 04-07 to 04-19, [3,5] 04-20 to 05-26, [2,5] 05-27 to 05-31"
 
@@ -1654,7 +1664,7 @@ test "dimming a display gives light back at once, and changes nothing else" {
   with_server(() => {
     staff = open_textile_museum()
     id = staff.book_shawl()
-    in_june = with_week(proposal([shawl_id], ("2040-06-01", "2040-06-10")).finish(), week_of(8, 8))
+    in_june = proposal([shawl_id], ("2040-06-01", "2040-06-10"), week_of(8, 8)).finish()
     expect staff.curator.post("/checks", in_june).json_at("suitable_cases.0.lux") == range((30, 87))
     as_booked = staff.curator.get("/displays/{id}").body
 
@@ -2217,8 +2227,7 @@ fn Staff.expect_exact_light(
   last: Int,
   closings: [Int],
 ) {
-  body = with_week(booking(case_id, ids, ("{numbered(first)}", "{numbered(last)}"), lux), week)
-  reply = @curator.post("/displays", body)
+  reply = @book(case_id, ids, ("{numbered(first)}", "{numbered(last)}"), lux, week)
   if week == week_of(0, 0) {
     expect reply.text_at("code") == "no_open_hours"
     expect test_db.rows("select id from display").is_empty()
@@ -2474,8 +2483,8 @@ test "the database refuses to dim a display once its first open day has begun ev
   with_server(() => {
     staff = open_museum()
     (east, vase) = (staff.add_case(case("East")), staff.add_object())
-    from_tuesday = booking(east, [vase], ("2027-03-02", "2027-03-20"))
-    expect staff.curator.post("/displays", with_week(from_tuesday, week_of(8, 0))).status() == 201
+    from_tuesday = ("2027-03-02", "2027-03-20")
+    expect staff.book(east, [vase], from_tuesday, week: week_of(8, 0)).status() == 201
 
     skip(day * 7 + 2h)  // It's 11:00 UTC on the display's seventh day, which is its first Monday.
     expect relight_refused_by(49) is none
@@ -2489,8 +2498,8 @@ test "the database refuses any other brightness once a display has ended everywh
   with_server(() => {
     staff = open_museum()
     (east, vase) = (staff.add_case(case("East")), staff.add_object())
-    shut_monday = with_week(booking(east, [vase], ("2027-03-01", "2027-03-01")), week_of(0, 8))
-    expect staff.curator.post("/displays", shut_monday).status() == 201
+    monday = ("2027-03-01", "2027-03-01")
+    expect staff.book(east, [vase], monday, week: week_of(0, 8)).status() == 201
 
     skip(day + 2h)  // It's 11:00 UTC on the next day.
     expect relight_refused_by(51) is none

@@ -2,7 +2,6 @@
 import json
 import server/scenarios { Reply, TestClient, as_user, day, kill, start, wait }
 import ../access { Role }
-import ../samples
 import ../schedule { DailyHours, Week }
 
 // ## Staff
@@ -50,11 +49,6 @@ pub fn week_of(monday: DailyHours, others: DailyHours) -> Week {
     saturday: others,
     sunday: others,
   }
-}
-
-// Returns a proposal or a booking with other hours than the usual ten a day.
-pub fn with_week(body: Str, week: Week) -> Text {
-  body.replace(json.encode(samples.hundred_hours().open_hours), json.encode(week))
 }
 
 // Time passes quickest while the server is off.
@@ -147,16 +141,25 @@ pub fn Staff.light_used(self, id: Int, year: Int = 2027) -> Text {
 }
 
 // ## Checks and displays
-pub fn proposal(object_ids: List<Int>, dates: (Str, Str)) -> json.Writer {
+pub fn proposal(
+  object_ids: List<Int>,
+  dates: (Str, Str),
+  week: Week = week_of(10, 10),
+) -> json.Writer {
   json.object()
     .put("object_ids", object_ids)
     .text("first_day", dates.0)
     .text("last_day", dates.1)
-    .put("open_hours", samples.hundred_hours().open_hours)
+    .put("open_hours", week)
 }
 
-pub fn Staff.check(self, object_ids: List<Int>, dates: (Str, Str) = april) -> Reply {
-  @curator.post("/checks", proposal(object_ids, dates).finish())
+pub fn Staff.check(
+  self,
+  object_ids: List<Int>,
+  dates: (Str, Str) = april,
+  week: Week = week_of(10, 10),
+) -> Reply {
+  @curator.post("/checks", proposal(object_ids, dates, week).finish())
 }
 
 pub fn booking(
@@ -164,8 +167,9 @@ pub fn booking(
   object_ids: List<Int>,
   dates: (Str, Str) = april,
   lux: Int = 50,
+  week: Week = week_of(10, 10),
 ) -> Text {
-  proposal(object_ids, dates)
+  proposal(object_ids, dates, week)
     .text("title", "Treasures")
     .put("case_id", case_id)
     .object("humidity", json.object().put("min", 45).put("max", 55))
@@ -179,8 +183,9 @@ pub fn Staff.book(
   object_ids: List<Int>,
   dates: (Str, Str) = april,
   lux: Int = 50,
+  week: Week = week_of(10, 10),
 ) -> Reply {
-  @curator.post("/displays", booking(case_id, object_ids, dates, lux))
+  @curator.post("/displays", booking(case_id, object_ids, dates, lux, week))
 }
 
 pub fn close(client: TestClient, id: Int, last_day: Str) -> Reply {
@@ -224,8 +229,7 @@ pub fn open_textile_museum() -> Staff {
 
 // Books the shawl and the bowl in East, at 50 lux.
 pub fn Staff.book_shawl(self, dates: (Str, Str) = march, week: Week = week_of(8, 8)) -> Int {
-  body = with_week(booking(east_id, [shawl_id, bowl_id], dates), week)
-  @curator.post("/displays", body).int_at("id")
+  @book(east_id, [shawl_id, bowl_id], dates, week: week).int_at("id")
 }
 
 // Returns the light that the shawl, the veil, the cap and the bowl have used.
