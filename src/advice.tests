@@ -1,14 +1,10 @@
 import ./conditions { Humidity, Percent }
-import ./samples { case, humidity, hundred_hours, object, unassessed }
-
-fn listed(objections: [Objection]) -> Text {
-  objections.map(objection => "{objection.reason} {objection.object_ids}").join(", ")
-}
+import ./samples { case, humidity, hundred_hours, in_words, object, unassessed }
 
 fn why_not(group: [Exhibit], in_case: Case) -> Text {
   advice = advise(group, [in_case], hundred_hours())
   expect advice.suitable_cases.is_empty()
-  listed(advice.unsuitable_cases[0].objections)
+  in_words(advice.unsuitable_cases[0].objections)
 }
 
 test "objects that can't be shown at all are held back, and the case isn't blamed" {
@@ -19,7 +15,7 @@ test "objects that can't be shown at all are held back, and the case isn't blame
     object(4),
   ]
   advice = advise(group, [case(1)], hundred_hours())
-  expect listed(advice.held_back)
+  expect in_words(advice.held_back)
     == "not_assessed [1], object_booked [3], light_allowance_exceeded [2]"
   expect advice.suitable_cases.is_empty() and advice.unsuitable_cases.is_empty()
 }
@@ -37,7 +33,7 @@ test "an unsuitable case names the objects that rule it out" {
 
 test "two objects that leave a case too narrow a range are both named" {
   group = [object(1, humidity(30, 51)), object(2), object(3, humidity(49, 70))]
-  expect why_not(group, case(1)) == "humidity_unsuitable [1, 3]"
+  expect why_not(group, case(1)) == "humidity_unsuitable [1,3]"
 }
 
 test "an object that tolerates all of a case's range isn't blamed for one that doesn't" {

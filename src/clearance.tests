@@ -3,9 +3,7 @@ import ./samples { case, humidity, hundred_hours, object, unassessed }
 const usual = Settings { humidity: samples.humidity(45, 55), lux: 50 }
 
 fn verdict(group: [Exhibit], in_case: Case = case(1), settings: Settings = usual) -> Text {
-  objections(group, in_case, hundred_hours(), settings)
-    .map(objection => "{objection.reason} {objection.object_ids}")
-    .join(", ")
+  samples.in_words(objections(group, in_case, hundred_hours(), settings))
 }
 
 test "settings on the very edge of what's tolerated are cleared" {
@@ -17,7 +15,7 @@ test "an objection names the objects that are at risk" {
   expect verdict([object(1), unassessed(2)]) == "not_assessed [2]"
   expect verdict([object(1), Exhibit { ..object(2), is_booked: true }]) == "object_booked [2]"
   expect verdict([object(1, humidity(46, 55)), object(2), object(3, humidity(45, 54))])
-    == "humidity_unsuitable [1, 3]"
+    == "humidity_unsuitable [1,3]"
   expect verdict([object(1), object(2, allowance: 4_999)]) == "light_allowance_exceeded [2]"
   expect verdict([object(1, made_of: ["wool"]), object(2, avoids: ["wool"])])
     == "harmed_by_another_object [2]"
@@ -28,7 +26,7 @@ test "an objection names the objects that are at risk" {
 test "an object isn't harmed by its own materials, but is by its twin's" {
   embroidery = object(1, made_of: ["silver", "wool"], avoids: ["wool"])
   expect verdict([embroidery]) == ""
-  expect verdict([embroidery, Exhibit { ..embroidery, id: 2 }]) == "harmed_by_another_object [1, 2]"
+  expect verdict([embroidery, Exhibit { ..embroidery, id: 2 }]) == "harmed_by_another_object [1,2]"
 }
 
 test "a case has to be free, and able to keep the settings" {

@@ -1,5 +1,7 @@
-// Objects, cases and dates for the tests of the rules.
+// Objects, cases and dates for the tests of the rules, and the words that tests put objections in.
+import json
 import time { Date }
+import ./clearance { Objection }
 import ./conditions { Assessment, Capability, Dose, Humidity, Lighting, Lux, Material, Percent }
 import ./safety { Case, Exhibit }
 import ./schedule { Schedule, Week }
@@ -61,6 +63,19 @@ pub fn case(
   }
 
   Case { id, name: "Case {id}", capability, is_booked: false }
+}
+
+// ## Objections
+// Returns them as in "not_assessed [1,2], case_booked []".
+pub fn in_words(objections: [Objection]) -> Text { json_in_words(json.encode(objections)) }
+
+// This reads the JSON field by field, so that a scene notices if a reply's spelling changes.
+pub fn json_in_words(objections: Str) -> Text {
+  json.parse(objections)
+    .root()
+    .items()
+    .map(objection => "{objection.at("reason").text()} {objection.at("object_ids").json()}")
+    .join(", ")
 }
 
 // ## Generated groups and cases

@@ -2,6 +2,7 @@
 import json
 import server/scenarios { Reply, TestClient, as_user, day, kill, start, wait }
 import ../access { Role }
+import ../samples
 import ../schedule { DailyHours, Week }
 
 // ## Staff
@@ -274,6 +275,9 @@ pub fn close_rotation(client: TestClient, id: Int, last_day: Str) -> Reply {
 // ## Reading replies
 pub fn refusal(reply: Reply) -> Text { "{reply.status()} {reply.text_at("code")}" }
 
+pub fn objections_at(reply: Reply, path: Str) -> Text { samples.json_in_words(reply.json_at(path)) }
+
+// Returns the reason of the reply's only objection.
 pub fn objection(reply: Reply) -> Text {
   expect reply.int_at("objections.size") == 1
   reply.text_at("objections.0.reason")
@@ -282,11 +286,7 @@ pub fn objection(reply: Reply) -> Text {
 // Returns the status, and the code or whether it's cleared, and the objections.
 pub fn verdict(reply: Reply) -> Text {
   outcome = if reply.status() == 200 { reply.json_at("is_cleared") } else { reply.text_at("code") }
-  objections = List.filled_by(reply.int_at("objections.size"), at => {
-    " {reply.text_at("objections.{at}.reason")} {reply.json_at("objections.{at}.object_ids")}"
-  })
-
-  "{reply.status()} {outcome}{objections.join(",")}"
+  "{reply.status()} {outcome} {objections_at(reply, "objections")}".trim_end()
 }
 
 // Returns each turn's objects and days, without their year.
@@ -303,12 +303,7 @@ pub fn turns(reply: Reply) -> Text {
 pub fn passed_over(reply: Reply) -> List<Text> {
   List.filled_by(reply.int_at("passed_over.size"), at => {
     path = "passed_over.{at}"
-    objections = List.filled_by(reply.int_at("{path}.objections.size"), nth => {
-      one = "{path}.objections.{nth}"
-      "{reply.text_at("{one}.reason")} {reply.json_at("{one}.object_ids")}"
-    })
-
     date = reply.text_at("{path}.day")
-    "{reply.int_at("{path}.alternate")} on {date[5..]}: {objections.join(", ")}"
+    "{reply.int_at("{path}.alternate")} on {date[5..]}: {objections_at(reply, "{path}.objections")}"
   })
 }
