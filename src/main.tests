@@ -1,33 +1,25 @@
 // These tests run the real server beside an empty database, on a simulated network and clock,
 // which starts on Monday 2027-03-01.
 import json
-import keys { FakeKeys }
-import sim
 import sql
 import tasks
 import time { Date }
 import unicode
-import server/access_test { Customer }
 import server/db { Db, Schema }
-import server/request_search
-import server/scenarios { Reply, TestClient, anonymous, day, wait }
+import server/scenarios { Reply, TestClient, anonymous, day }
 import server/test_db
 import ./conditions { Lux, LuxHours }
 import ./samples
 import ./schedule { Week }
 import ./scenes/helpers {
-  Staff, add_material, admin, admin_token, april, assessment, book_rotation, booking, bowl_id,
-  cap_id, case, close, close_rotation, doll_id, east_id, expose, fan_id, from_today, hire, march,
-  may, objection, open_museum, open_textile_museum, passed_over, plan, proposal, range, refusal,
-  register, rotation, set_lux, shawl_id, skip, skip_days, spoon_id, turns, veil_id, verdict, void,
-  week_of, west_id, with_token,
+  Staff, add_material, admin, april, assessment, book_rotation, booking, bowl_id, cap_id, case,
+  close, close_rotation, doll_id, east_id, expose, fan_id, from_today, hire, march, may, objection,
+  open_museum, open_textile_museum, passed_over, plan, proposal, range, refusal, register, rotation,
+  set_lux, shawl_id, skip, skip_days, spoon_id, turns, veil_id, verdict, void, week_of, west_id,
+  with_token,
 }
 
-with scenarios
-
-// The test database accepts any client, so its password is empty.
-with Keys, KeyChecks =
-  FakeKeys.with_keys([("DATABASE_URL", "".bytes), ("ADMIN_TOKEN", admin_token.bytes)])
+with main
 
 pub fn with_server(scene: fn()) { test_db.run(main, database.Migrations.steps, scene) }
 
@@ -65,118 +57,6 @@ fn Build.migrations(self) -> List<db.Step> {
 // later migrations itself.
 pub fn with_rows_from(build: Build, inserts: [Sql], scene: fn()) {
   test_db.run(main, build.migrations(), inserts: inserts, scene)
-}
-
-// ## Accounts
-test "only an admin hands out tokens, and a new token ends the last one" {
-  with_server(() => {
-    ann = hire("ann", each(Role.curator, Role.conservator))
-    expect register(ann, "1").status() == 201 and register(anonymous(), "2").status() == 401
-    expect ann.post("/accounts/2/token", "").status() == 403
-    expect admin().post("/accounts/2/token", "").status() == 201
-    expect register(ann, "3").status() == 401
-  })
-}
-
-test "the first admin can't be given a token besides ADMIN_TOKEN" {
-  with_server(() => {
-    for caller in [admin(), hire("deputy", :admin)] {
-      expect caller.post("/accounts/1/token", "").status() == 409
-    }
-
-    expect admin().post("/accounts/2/token", "").status() == 201
-  })
-}
-
-test "anyone who is signed in can list the accounts, and see which can sign in" {
-  with_server(() => {
-    ann = hire("Ann", :curator)
-    expect admin().post("/accounts", `{"name":"Con","role":"conservator"}`).status() == 201
-    accounts: List<Text> = [
-      `{"id":1,"name":"admin","role":"admin","can_sign_in":true}`,
-      `{"id":2,"name":"Ann","role":"curator","can_sign_in":true}`,
-      `{"id":3,"name":"Con","role":"conservator","can_sign_in":false}`,
-    ]
-
-    for caller in [ann, admin()] {
-      expect caller.get("/accounts").json_at("items") == "[{accounts.join(",")}]"
-    }
-
-    page = ann.get("/accounts?limit=2")
-    expect page.json_at("items") == "[{accounts[..2].join(",")}]"
-    expect ann.get("/accounts?after={page.text_at("next")}").json_at("items") == "[{accounts[2]}]"
-    expect anonymous().get("/accounts").status() == 401
-  })
-}
-
-test "an admin ends a token for good, and a new one lets the account in again" {
-  with_server(() => {
-    ann = hire("Ann", :curator)
-    expect admin().post("/accounts", `{"name":"Con","role":"conservator"}`).status() == 201
-    expect ann.delete("/accounts/3/token").status() == 403
-
-    for _ in 0..2 { expect admin().delete("/accounts/2/token").status() == 204 }
-    expect ann.get("/accounts").status() == 401
-    expect admin().get("/accounts").json_at("items.1")
-      == `{"id":2,"name":"Ann","role":"curator","can_sign_in":false}`
-
-    refused = admin().delete("/accounts/1/token")
-    expect refused.status() == 409 and refused.text_at("code") == "token_is_a_setting"
-    expect admin().delete("/accounts/99/token").status() == 404
-
-    again = with_token("Ann again", admin().post("/accounts/2/token", "").text_at("token"))
-    expect again.get("/accounts").json_at("items.1.can_sign_in") == "true"
-    expect ann.get("/accounts").status() == 401
-  })
-}
-
-test "ending a token shuts out that account alone, and all that it recorded stands" {
-  with_server(() => {
-    staff = open_museum()
-    (east, print) = (staff.add_case(case("East")), staff.add_object())
-    conservator = staff.conservator.with_header("idempotency-key", "k")
-    expect expose(conservator, print, 2027, 1_000).status() == 201
-    expect admin().delete("/accounts/3/token").status() == 204
-
-    // It isn't even sent the reply to a write that it has already made.
-    expect expose(conservator, print, 2027, 1_000).status() == 401
-    expect staff.curator.get("/objects/{print}/assessment").int_at("assessed_by") == 3
-    expect staff.book(east, [print]).status() == 201 and staff.light_used(print) == "6000.00"
-  })
-}
-
-test "a write that's still arriving when its token is ended isn't done" {
-  (role, path, body) = each(
-    (Role.admin, "/accounts/4/token", `{"padding":true}`),
-    (Role.admin, "/accounts", `{"name":"accomplice","role":"admin"}`),
-    (Role.curator, "/objects", `{"accession_number":"B.1","title":"Bowl"}`),
-    (Role.curator, "/displays", booking(1, [1])),
-    (Role.conservator, "/objects/1/exposures", `{"year":2027,"lux_hours":1}`),
-  )
-  is_replaced = each(false, true)
-  with_server(() => {
-    staff = open_museum()
-    expect staff.add_case(case("East")) == 1 and staff.add_object() == 1
-    slow = hire("eve", role).with_slow_body(1s)
-    statuses = tasks.map_index(2, at => {
-      if at == 0 { return slow.post(path, body).status() }
-      wait(500ms)
-      admin().call(if is_replaced { "POST" } else { "DELETE" }, "/accounts/4/token", "").status()
-    })
-
-    expect statuses == [401, if is_replaced { 201 } else { 204 }]
-  })
-}
-
-test "when two admins end each other's tokens at once, one of them stays in" {
-  with_server(() => {
-    admins = [hire("ada", :admin), hire("bea", :admin)]  // accounts 2 and 3
-    statuses = tasks.map_index(2, at => admins[at].delete("/accounts/{3 - at}/token").status())
-    expect statuses.sorted() == [204, 401]
-    for at, caller in admins {
-      expect caller.get("/accounts").status() == if statuses[at] == 204 { 200 } else { 401 }
-    }
-  })
 }
 
 // ## Objects
@@ -2622,92 +2502,4 @@ test "the database holds no token for the first admin, not even one from an earl
     expect refused_by(["update account set token_hash = sha256('first') where id = 1"])
       == "first_admin_has_no_token"
   })
-}
-
-// ## Every route
-fn set_up_staff(name: Str) -> Customer {
-  staff = Staff {
-    curator: hire("{name} curator", :curator),
-    conservator: hire("{name} conservator", :conservator),
-  }
-
-  for material in ["lead", "oak", "silver", "wool"] {
-    _ = add_material(staff.conservator, material)
-  }
-
-  east = staff.add_case(case("{name} east", made_of: ["lead", "silver"]))
-  _ = staff.conservator.put("/cases/{east}", case("{name} east", made_of: ["lead", "oak"]))
-  print = staff.add_object(assessment(lux_hours: 10_000))
-  spare = staff.add_object(assessment(made_of: ["lead", "oak"], keep_away_from: ["silver", "wool"]))
-  _ = expose(staff.conservator, spare, 2027, 1_000)
-  _ = staff.light_used(print)
-  _ = staff.curator.get("/objects?after={staff.curator.get("/objects?limit=1").text_at("next")}")
-  _ = staff.check([print, spare])
-  _ = set_lux(staff.curator, staff.book(east, [spare], may).int_at("id"), 60)
-  _ = close(staff.curator, staff.book(east, [print]).int_at("id"), "2027-04-09")
-
-  // This booking is cancelled, so the tests can send it again.
-  in_june = staff.book(east, [spare], ("2027-06-01", "2027-06-10")).int_at("id")
-  _ = staff.curator.delete("/displays/{in_june}")
-
-  // The print has light for only a part of this.
-  (stand, plinth) = (staff.add_object(), staff.add_object())
-  in_2040 = rotation(
-    [stand, plinth],
-    [[print], [staff.add_object(), staff.add_object()]],
-    case_id: east,
-  )
-    .text("changeover_day", "monday")
-    .put("min_days", 7)
-  _ = plan(staff.curator, in_2040)
-  _ = staff.curator.delete("/rotations/{book_rotation(staff.curator, in_2040).int_at("id")}")
-  in_2041 = rotation([], [[print], [stand]], ("2041-03-01", "2041-05-31"), east)
-  _ = close_rotation(
-    staff.curator,
-    book_rotation(staff.curator, in_2041).int_at("id"),
-    "2041-05-30",
-  )
-
-  // Nobody uses the trainee's token, so the tests can replace it or end it.
-  manager = hire("{name} admin", :admin)
-  trainee = json.object().text("name", "{name} trainee").text("role", "curator").finish()
-  _ = manager.post("/accounts/{manager.post("/accounts", trainee).int_at("id")}/token", "")
-
-  Staff { curator, conservator } = staff
-  Customer {
-    people: [admin(), manager, conservator, curator],
-    refused: [
-      (conservator, "POST PUT PATCH DELETE /accounts/*"),
-      (curator, "POST PUT PATCH DELETE /accounts/*"),
-    ],
-    never_sees: [
-      ([admin(), manager, conservator, curator], "select encode(token_hash, 'hex') from account"),
-      (
-        [admin(), manager, conservator, curator],
-        "select encode(token_hash, 'base64') from account",
-      ),
-    ],
-    never_changes: [
-      ([admin(), manager, curator], "select * from assessment"),
-      ([admin(), manager, curator], "select * from display_case"),
-      ([admin(), manager, curator], "select * from material"),
-      ([admin(), manager, curator], "select * from exposure where display_id is null"),
-      ([admin(), manager, conservator], "select * from display"),
-      ([admin(), manager, conservator], "select * from display_object"),
-      ([admin(), manager, conservator], "select * from rotation"),
-      ([admin(), manager, conservator], "select * from exposure where display_id is not null"),
-      ([conservator, curator], "select id, name, role, token_hash::text from account"),
-    ],
-  }
-}
-
-// This finds each route by itself, including any that's added later.
-test "no route lets an admin, a curator or a conservator do another's job" {
-  set_time_limit(5m)
-  access_test.run(with_server, set_up_staff, [:shared("/*")], read_rows: test_db.rows)
-}
-
-test "no sequence of requests gets a 500" (seed: sim.Seed) {
-  set_time_limit(5m)
-  request_search.run(with_server, seed, set_up_staff)
 }

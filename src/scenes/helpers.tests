@@ -2,12 +2,11 @@
 import json
 import server/scenarios { Reply, TestClient, as_user, day, kill, start, wait }
 import ../access { Role }
+import ../main { admin_token }
 import ../samples
 import ../schedule { DailyHours, Week }
 
 // ## Staff
-pub const admin_token: Str = "the admin's token for tests"
-
 pub fn with_token(name: Str, token: Str) -> TestClient {
   as_user(name).with_header("authorization", "Bearer {token}")
 }
