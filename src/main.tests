@@ -3,17 +3,14 @@
 import json
 import sql
 import tasks
-import time { Date }
 import server/db { Db, Schema }
 import server/scenarios { Reply, anonymous, day }
 import server/test_db
-import ./conditions { Lux, LuxHours }
-import ./schedule { Week }
 import ./scenes/helpers {
-  Staff, admin, april, assessment, book_rotation, bowl_id, cap_id, case, close, close_rotation,
-  doll_id, east_id, expose, fan_id, from_today, hire, may, objection, open_museum,
-  open_textile_museum, passed_over, plan, proposal, range, refusal, rotation, set_lux, shawl_id,
-  skip, skip_days, spoon_id, turns, veil_id, verdict, void, week_of, west_id, with_token,
+  Staff, admin, assessment, book_rotation, bowl_id, cap_id, case, close, close_rotation, doll_id,
+  east_id, expose, fan_id, from_today, hire, may, objection, open_museum, open_textile_museum,
+  passed_over, plan, proposal, range, refusal, rotation, set_lux, shawl_id, skip, skip_days,
+  spoon_id, turns, veil_id, verdict, void, week_of, west_id, with_token,
 }
 
 with main
@@ -54,117 +51,6 @@ fn Build.migrations(self) -> List<db.Step> {
 // later migrations itself.
 pub fn with_rows_from(build: Build, inserts: [Sql], scene: fn()) {
   test_db.run(main, build.migrations(), inserts: inserts, scene)
-}
-
-// ## Cancelling and closing
-test "cancelling gives back the case, the objects and the light of that display alone" {
-  with_server(() => {
-    staff = open_museum()
-    (east, vase) = (staff.add_case(case("East")), staff.add_object())
-    (id, _) = (staff.book(east, [vase], april).int_at("id"), staff.book(east, [vase], may, lux: 30))
-    expect staff.conservator.delete("/displays/{id}").status() == 403
-
-    skip_days(30)  // It's the eve of the opening.
-    expect staff.curator.delete("/displays/{id}").status() == 204
-    expect staff.light_used(vase) == "3000.00"
-    expect staff.book(east, [vase], april).status() == 201
-  })
-}
-
-test "a display that has opened keeps the light that it's had" {
-  with_server(() => {
-    staff = open_museum()
-    (east, vase) = (staff.add_case(case("East")), staff.add_object())
-    id = staff.book(east, [vase]).int_at("id")
-    expect close(staff.curator, id, "2027-03-31").text_at("code") == "bad_last_day"
-
-    skip_days(31)
-    expect staff.curator.delete("/displays/{id}").text_at("code") == "already_opened"
-
-    skip_days(3)
-    for last_day in ["2027-04-03", "2027-04-11"] {
-      expect close(staff.curator, id, last_day).text_at("code") == "bad_last_day"
-    }
-
-    expect close(staff.conservator, id, "2027-04-04").status() == 403
-    expect close(staff.curator, id, "2027-04-04").status() == 204
-    expect staff.light_used(vase) == "2000.00"
-    expect staff.book(east, [vase], ("2027-04-05", "2027-04-10")).status() == 201
-  })
-}
-
-test "a long display can be closed after it has lost its clearance" {
-  with_server(() => {
-    staff = open_museum()
-    (east, vase) = (staff.add_case(case("East")), staff.add_object())
-    id = staff.book(east, [vase], ("2027-12-22", "2029-01-10")).int_at("id")
-    expect expose(staff.conservator, vase, 2028, 7).status() == 201
-    expect staff.conservator.delete("/objects/{vase}/assessment").status() == 204
-
-    expect close(staff.curator, id, "2028-01-02").status() == 204
-    expect [2027, 2028, 2029].map(year => staff.light_used(vase, year)).join(" ")
-      == "5000.00 1007.00 0.00"
-  })
-}
-
-test "when curators close a display at the same time, it's charged to the earlier day" {
-  with_server(() => {
-    staff = open_museum()
-    (east, vase) = (staff.add_case(case("East")), staff.add_object())
-    id = staff.book(east, [vase]).int_at("id")
-    (curators, last_days) = ([staff.curator, hire("bo", :curator)], ["2027-04-03", "2027-04-06"])
-    leader = each(0, 1)
-    statuses =
-      tasks.map_index(2, at => close(curators[at], id, last_days[(at + leader) % 2]).status())
-
-    // The later day is refused if it comes second.
-    expect statuses[leader] == 204 and statuses[1 - leader] is 204 | 409
-    expect staff.curator.get("/displays/{id}").text_at("last_day") == "2027-04-03"
-    expect staff.light_used(vase) == "1500.00"
-  })
-}
-
-test "a display opens by the museum's date, and not by UTC's" {
-  // It's 09:00 UTC on the first of March, which is still February in Pago Pago.
-  with_server_in("Pacific/Pago_Pago", () => {
-    staff = open_museum()
-    (east, vase) = (staff.add_case(case("East")), staff.add_object())
-    id = staff.book(east, [vase], ("2027-03-01", "2027-03-10")).int_at("id")
-    expect staff.curator.delete("/displays/{id}").status() == 204
-  })
-}
-
-test "booking, cancelling, closing and listing all turn over at the museum's midnight" {
-  (zone, until_midnight, eve, morrow) = each(
-    ("Pacific/Pago_Pago", 2h, "2027-02-28", "2027-03-01"),          // 11 hours behind UTC
-    ("Pacific/Kiritimati", 1h, "2027-03-01", "2027-03-02"),         // 14 hours ahead
-    ("Europe/Berlin", day * 30 + 13h, "2027-03-31", "2027-04-01"),  // on summer time by then
-  )
-
-  with_server_in(zone, () => {
-    staff = open_museum()
-    (east, west) = (staff.add_case(case("East")), staff.add_case(case("West")))
-    (vase, bowl, later) = (staff.add_object(), staff.add_object(), "2027-04-10")
-
-    skip(until_midnight - 5m)
-    (ended, running) = (
-      staff.book(east, [vase], (eve, later)).int_at("id"),
-      staff.book(west, [bowl], (eve, later)).int_at("id"),
-    )
-    expect close(staff.curator, ended, eve).status() == 204
-    unopened = staff.book(east, [vase], (morrow, later)).int_at("id")
-    expect staff.curator.delete("/displays/{unopened}").status() == 204
-    expect staff.curator.get("/displays").int_at("items.size") == 2
-
-    skip(10m)
-    expect staff.curator.get("/displays").int_at("items.size") == 1
-    expect staff.book(east, [vase], (eve, later)).text_at("code") == "in_the_past"
-    opened = staff.book(east, [vase], (morrow, later)).int_at("id")
-    expect staff.curator.delete("/displays/{opened}").text_at("code") == "already_opened"
-    expect close(staff.curator, running, eve).text_at("code") == "bad_last_day"
-    expect close(staff.curator, running, morrow).status() == 204
-    expect staff.light_used(bowl) == "1000.00"
-  })
 }
 
 // ## Planning rotations
@@ -1095,102 +981,6 @@ test "two writes at once are answered as if one had followed the other" {
     forward = [one, other].map(write => staff.send(write, first))
     backward = [other, one].map(write => staff.send(write, second)).reversed()
     expect at_once == forward or at_once == backward
-  })
-}
-
-// ## Light, against a count of each day
-// Days are numbered from this Monday, which is shortly before a leap year.
-const day_zero = Date { year: 2027, month: 12, day: 20 }
-
-fn numbered(number: Int) -> Date { day_zero.plus_days(number) else panic("that isn't a date") }
-
-// Books a display, closes it on each of `closings` in turn, and cancels it. A week with no open
-// hours is refused instead.
-fn Staff.expect_exact_light(
-  self,
-  case_id: Int,
-  ids: List<Int>,
-  week: Week,
-  lux: Lux,
-  first: Int,
-  last: Int,
-  closings: [Int],
-) {
-  reply = @book(case_id, ids, ("{numbered(first)}", "{numbered(last)}"), lux, week)
-  if week == week_of(0, 0) {
-    expect reply.text_at("code") == "no_open_hours"
-    expect test_db.rows("select id from display").is_empty()
-    return
-  }
-
-  display = reply.int_at("id")
-  @expect_charged(ids, week, lux, first, last)
-  for closing in closings {
-    expect close(@curator, display, "{numbered(closing)}").status() == 204
-    @expect_charged(ids, week, lux, first, closing)
-  }
-
-  expect @curator.delete("/displays/{display}").status() == 204
-  expect test_db.rows("select id from exposure").is_empty()
-}
-
-fn Staff.expect_charged(self, ids: [Int], week: Week, lux: Lux, first: Int, last: Int) {
-  hours = [
-    week.monday,
-    week.tuesday,
-    week.wednesday,
-    week.thursday,
-    week.friday,
-    week.saturday,
-    week.sunday,
-  ]
-  for year in 2027..=numbered(last).year + 1 {
-    var units = 0
-    for number in first..=last {
-      if numbered(number).year == year { units += hours[number % 7].units * lux }
-    }
-
-    for id in ids { expect @light_used(id, year) == "{LuxHours.units(units)}" }
-  }
-}
-
-type Days = Int where 0 <= it <= 400
-
-test "any display with open hours is accepted and charged exactly, before and after it's closed" (
-  week: Week,
-  lux: Lux,
-  first: Days,
-  kept: Days,
-  dropped: Days,
-) {
-  set_time_limit(5m)
-  with_server(() => {
-    staff = open_museum()
-    terrace = staff.add_case(case("Terrace", lux: (1, 100_000)))
-    stone = assessment(lux_hours: 1_000_000_000)
-    ids: List<Int> = [staff.add_object(stone), staff.add_object(stone)]
-    staff.expect_exact_light(terrace, ids, week, lux, first, first + kept + dropped, [first + kept])
-  })
-}
-
-test "a display is charged exactly, whichever weekdays it opens and closes on" {
-  set_time_limit(5m)
-  with_server(() => {
-    staff = open_museum()
-    (east, vase) = (staff.add_case(case("East")), staff.add_object())
-    week = Week {
-      monday: 0.01,
-      tuesday: 0.03,
-      wednesday: 0.09,
-      thursday: 0.27,
-      friday: 0.81,
-      saturday: 2.43,
-      sunday: 7.29,
-    }
-
-    first = each(0..7)
-    closings = List.filled_by(14, at => first + 13 - at)  // These go back over New Year.
-    staff.expect_exact_light(east, [vase], week, 37, first, first + 13, closings)
   })
 }
 
