@@ -44,7 +44,7 @@ test "a rotation may reach either end of the calendar" {
   expect planned.turns.map(turn => turn.last_day) == [schedule.first_day, schedule.last_day]
 }
 
-// ## A slow model, from the ticket's words
+// ## A slow model, from README.md's words on rotations
 // It counts light one day at a time, and tries every day that a turn could end on. Days are
 // numbered from this Monday, which is shortly before New Year.
 const day_zero = Date { year: 2040, month: 12, day: 10 }

@@ -1,6 +1,8 @@
 // The helpers that several subjects' scenes share. One that a single subject needs is in its file.
 import json
+import sql
 import server/scenarios { Reply, TestClient, as_user, day, kill, start, wait }
+import server/test_db
 import ../access { Role }
 import ../main { admin_token }
 import ../samples
@@ -305,4 +307,11 @@ pub fn passed_over(reply: Reply) -> List<Text> {
     date = reply.text_at("{path}.day")
     "{reply.int_at("{path}.alternate")} on {date[5..]}: {objections_at(reply, "{path}.objections")}"
   })
+}
+
+// ## Reading the database
+// Returns the rows of a query with one column. It takes a single statement, since a write whose
+// connection was lost may still commit between two.
+pub fn stored_facts(query: Sql) -> Text {
+  test_db.rows(query).map(row => row[0] else panic("no fact is null")).join(", ")
 }

@@ -6,7 +6,7 @@ import ../main { with_server }
 import ./helpers {
   admin, assessment, book_rotation, bowl_id, cap_id, case, close, close_rotation, doll_id, east_id,
   expose, fan_id, from_today, objection, open_textile_museum, passed_over, plan, rotation, shawl_id,
-  skip_days, spoon_id, turns, veil_id, week_of, west_id,
+  skip_days, spoon_id, stored_facts, turns, veil_id, week_of, west_id,
 }
 
 with main
@@ -392,17 +392,14 @@ test "a rotation keeps the light of every turn that has been shown" {
 }
 
 // ## Whole or not at all
-// Returns the last day of each rotation and of each display, and each object's light. It's one
-// statement, since a write whose connection was lost may still commit between two.
+// Returns the last day of each rotation and of each display, and each object's light.
 fn stored_state() -> Text {
-  rows = test_db.rows("""
+  stored_facts("""
     select 'rotation to ' || last_day as fact from rotation
     union all select 'display to ' || last_day from display
     union all select object_id || ' used ' || sum(lux_hours) from exposure group by object_id
     order by fact
     """)
-
-  rows.map(row => row[0] else panic("no fact is null")).join(", ")
 }
 
 test "a rotation is booked, closed or cancelled whole or not at all, whatever goes wrong" {
