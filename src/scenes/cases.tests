@@ -1,6 +1,6 @@
 // What conservators record of a display case.
 import ../main { with_server }
-import ./helpers { case, open_museum, range }
+import ./helpers { case, open_museum, open_textile_museum, range, west_id }
 
 with main
 
@@ -33,5 +33,15 @@ test "a case that's impossible, misspelled or already there is refused" {
       expect staff.conservator.post("/cases", bad).status() == 400
       expect staff.conservator.put(path, bad).status() == 400
     }
+  })
+}
+
+test "a case can't be given another's name, and then keeps all that it had" {
+  with_server(() => {
+    staff = open_textile_museum()
+    west = "/cases/{west_id}"
+    as_added = staff.curator.get(west).body
+    expect staff.conservator.put(west, case("East", lux: (10, 20))).status() == 409
+    expect staff.curator.get(west).body == as_added
   })
 }

@@ -1,6 +1,8 @@
 // Comparing a group with every case.
 import ../main { with_server }
-import ./helpers { april, assessment, case, open_museum, proposal, range }
+import ./helpers {
+  april, assessment, case, march, open_museum, proposal, range, unsuitable, week_of,
+}
 
 with main
 
@@ -51,6 +53,29 @@ test "a group that no case suits is given a way to divide it" {
     }
 
     expect advice.json_at("suggested_split.left_out") == "[{unknown}]"
+  })
+}
+
+test "objects whose ranges only touch aren't separated, but are split if no case is that steady" {
+  with_server(() => {
+    staff = open_museum()
+    (east, west) = (staff.add_case(case("East")), staff.add_case(case("West")))
+    dry = staff.add_object(assessment((30, 45), 15_000))
+    damp = staff.add_object(assessment((45, 60), 15_000))
+
+    advice = staff.check([dry, damp], march, week_of(8, 8))
+    expect advice.json_at("suitable_cases") == "[]" and advice.json_at("separations") == "[]"
+    expect unsuitable(advice)
+      == ["East: humidity_unsuitable [1,2]", "West: humidity_unsuitable [1,2]"]
+
+    expect advice.int_at("suggested_split.groups.size") == 2
+    for at, (id, case_id, humidity) in [(dry, east, (30, 45)), (damp, west, (45, 60))] {
+      group = "suggested_split.groups.{at}"
+      expect advice.json_at("{group}.object_ids") == "[{id}]"
+      expect advice.int_at("{group}.case_id") == case_id
+      expect advice.json_at("{group}.humidity") == range(humidity)
+      expect advice.json_at("{group}.lux") == range((30, 93))
+    }
   })
 }
 

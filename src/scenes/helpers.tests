@@ -290,6 +290,14 @@ pub fn verdict(reply: Reply) -> Text {
   "{reply.status()} {outcome} {objections_at(reply, "objections")}".trim_end()
 }
 
+// Returns the name of each case that a check rules out, and its objections.
+pub fn unsuitable(advice: Reply) -> List<Text> {
+  List.filled_by(advice.int_at("unsuitable_cases.size"), at => {
+    path = "unsuitable_cases.{at}"
+    "{advice.text_at("{path}.case_name")}: {objections_at(advice, "{path}.objections")}"
+  })
+}
+
 // Returns each turn's objects and days, without their year.
 pub fn turns(reply: Reply) -> Text {
   List

@@ -207,6 +207,15 @@ test "no Latin ligature makes a material or an accession number new" {
   })
 }
 
+test "a Roman numeral or the Catalan ŀ isn't spelled out, so it makes a name new" {
+  with_server(() => {
+    con = hire("con", :conservator)
+    for number in ["IV.1", "\u{2163}.1"] { expect register(con, number).status() == 201 }
+    expect refusal(register(con, "\u{2173}.1")) == "409 number_taken"
+    for name in ["col\u{b7}la", "co\u{140}la"] { expect add_material(con, name).status() == 204 }
+  })
+}
+
 // ## Names that an earlier build stored
 test "an object that was stored without a key keeps its number to itself" {
   inserts: List<Sql> = ["insert into object values (90, 'A.1', 'Vase')"]
@@ -293,7 +302,10 @@ test "an earlier build's names with a ligature stay as they are, and can be used
 
   with_rows_from(:before_stricter_names, inserts, () => {
     con = hire("con", :conservator)
-    expect refusal(register(con, "R\u{132}K.1")) == "409 number_taken"
+    for twin in ["R\u{132}K.1", "Rijk.1"] {
+      expect refusal(register(con, twin)) == "409 number_taken"
+    }
+
     expect listed_numbers(con) == ["R\u{133}k.1"]
     expect con.get("/materials").text_at("items.0.name") == "\u{133}zer"
     assessed_as = assessment(made_of: ["\u{133}zer"], keep_away_from: ["\u{133}zer"])

@@ -5,8 +5,8 @@ import server/test_db
 import ../main { with_server }
 import ./helpers {
   admin, assessment, book_rotation, bowl_id, cap_id, case, close, close_rotation, doll_id, east_id,
-  expose, fan_id, from_today, objection, open_textile_museum, passed_over, plan, rotation, shawl_id,
-  skip_days, spoon_id, stored_facts, turns, veil_id, week_of, west_id,
+  expose, fan_id, from_today, objection, open_textile_museum, passed_over, plan, rotation, set_lux,
+  shawl_id, skip_days, spoon_id, stored_facts, turns, veil_id, week_of, west_id,
 }
 
 with main
@@ -358,6 +358,22 @@ test "a rotation can be closed on any of its days, however short that makes the 
     expect staff.curator.delete("/rotations/{id}").status() == 204
     expect staff.curator.get("/rotations/{other}").text_at("last_day") == "2041-05-31"
     expect staff.textile_light(2041) == "14800 14800 7200 36800"
+  })
+}
+
+test "closing a rotation charges a dimmed turn at its own brightness, and can be done again" {
+  with_server(() => {
+    staff = open_textile_museum()
+    booked = book_rotation(staff.curator, rotation())
+    expect set_lux(staff.curator, booked.int_at("turns.0.display_id"), 40).status() == 200
+
+    id = booked.int_at("id")
+    for _ in 0..2 {
+      expect close_rotation(staff.curator, id, "2040-04-06").status() == 204
+      shown = staff.curator.get("/rotations/{id}")
+      expect turns(shown) == "[1,5] 03-01 to 04-06" and shown.int_at("turns.0.lux") == 40
+      expect staff.textile_light() == "11840 0 0 11840"
+    }
   })
 }
 
