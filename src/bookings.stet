@@ -38,7 +38,7 @@ fn book(curator: Curator, edit tx: Tx, new: NewDisplay) -> http.Response {
   schedule.open_hours.require_open_hours()
   require_not_past(schedule)
 
-  group = records.group(edit tx, new.object_ids, schedule)
+  group = records.group(edit tx, new.object_ids.keys(), schedule)
   case = records.case(edit tx, new.case_id, schedule)
   objections = clearance.objections(group, case, schedule, settings)
   if not objections.is_empty() { return not_cleared(objections) }

@@ -19,7 +19,10 @@ fn check_group(_: SignedIn<User>, request: http.Request, proposal: Proposal) -> 
   schedule.open_hours.require_open_hours()
 
   (group, cases) = db.snapshot(tx => {
-    (records.group(edit tx, proposal.object_ids, schedule), records.all_cases(edit tx, schedule))
+    (
+      records.group(edit tx, proposal.object_ids.keys(), schedule),
+      records.all_cases(edit tx, schedule),
+    )
   })
 
   request.compute(() => advice.advise(group, cases, schedule))

@@ -12,7 +12,7 @@ import server/verbs { Verbs }
 import ./access { User }
 import ./calendar
 import ./clearance { Objection }
-import ./records { AssessmentsById, ObjectIds }
+import ./records { AssessmentsById }
 import ./safety { Settings }
 import ./schedule { Schedule }
 
@@ -47,11 +47,10 @@ pub fn review(edit tx: Tx, display: Display, already_read: AssessmentsById? = no
   object_ids = tx.all<Int>("""
     select object_id from {access.display_objects()} where display_id = {display.id} order by object_id
     """)
-  ids = ObjectIds.of(Set.of(object_ids))
-    else panic("a display keeps the group that it was booked with")
 
   schedule = display.schedule.value
-  group = records.group(edit tx, ids, schedule, other_than: display.id, already_read: already_read)
+  group =
+    records.group(edit tx, object_ids, schedule, other_than: display.id, already_read: already_read)
   case = records.case(edit tx, display.case_id, schedule, other_than: display.id)
   objections = clearance.objections(group, case, schedule, display.settings.value)
   Reviewed {

@@ -12,7 +12,9 @@ import ./schedule { Schedule }
 import ./stocks { Candidate, Period, Stock }
 
 // Every pair in a group is compared, and may be named in the reply.
-pub type ObjectIds = Set<Int> where 1 <= it.size <= 200, "must have 1 to 200 objects"
+pub const max_objects = 200
+
+pub type ObjectIds = Set<Int> where 1 <= it.size <= max_objects, "must have 1 to 200 objects"
 
 data Assessed is Row { object_id: Int, assessment: Assessment }
 data YearTotal is Row { object_id: Int, year: Year, used: LightUsed }
@@ -29,12 +31,12 @@ pub fn assessments(edit tx: Tx, ids: [Int]) -> AssessmentsById {
 // assessments are slow to read, so groups that share objects can be given those as `already_read`.
 pub fn group(
   edit tx: Tx,
-  ids: ObjectIds,
+  ids: [Int],
   schedule: Schedule,
   other_than: Int? = none,
   already_read: AssessmentsById? = none,
 ) -> List<Exhibit> {
-  registered = registered_ids(edit tx, ids.keys(), "object_ids")
+  registered = registered_ids(edit tx, ids, "object_ids")
   assessed = already_read else assessments(edit tx, registered)
   totals = tx.all<YearTotal>("""
     select object_id, year, sum(lux_hours) as used from {access.exposures()}
@@ -100,8 +102,7 @@ data Booking is Row { object_id: Int, period: Period }
 pub fn stock(edit tx: Tx, brief: Brief, case_id: Int) -> Stock {
   taking_turns = brief.alternates.flat_map(alternate => alternate.keys())
   _ = registered_ids(edit tx, taking_turns, "alternates")
-  ids = ObjectIds.of(Set.of(brief.staying.keys() + taking_turns))
-    else panic("a request has 1 to 200 objects")
+  ids = brief.staying.keys() + taking_turns
 
   Schedule { first_day, last_day, .. } = brief.schedule
   bookings = tx.all<Booking>("""

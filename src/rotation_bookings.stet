@@ -9,7 +9,7 @@ import ./access { Curator, User }
 import ./bookings { Title }
 import ./clearance
 import ./planning { Plan, Turn }
-import ./records { ObjectIds }
+import ./records
 import ./rotation_checks { Proposal }
 
 pub fn add_routes(edit router: http.Router<User>) { router.change("POST /rotations", book) }
@@ -45,8 +45,7 @@ fn book(curator: Curator, edit tx: Tx, new: NewRotation) -> http.Response {
   var turns = List<BookedTurn>()
   for turn in plan.turns {
     dates = brief.dates_of(turn)
-    ids = ObjectIds.of(Set.of(turn.object_ids)) else panic("a turn has 1 to 200 objects")
-    group = records.group(edit tx, ids, dates)
+    group = records.group(edit tx, turn.object_ids, dates)
     case = records.case(edit tx, case_id, dates)
     if not clearance.objections(group, case, dates, brief.settings).is_empty() {
       panic("the turn was planned from the same records")

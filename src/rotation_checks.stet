@@ -8,7 +8,7 @@ import server/verbs { Verbs }
 import ./access { User }
 import ./changeovers { Changeovers }
 import ./planning { Brief, Plan }
-import ./records
+import ./records { max_objects }
 import ./safety { Settings }
 import ./schedule { Schedule }
 
@@ -35,8 +35,8 @@ pub fn Proposal.brief(self) -> Brief {
   @schedule.value.open_hours.require_open_hours()
 
   ids = @object_ids.keys() + @alternates.flat_map(alternate => alternate.keys())
-  if ids.size > 200 {
-    fail error.bad_request("A rotation can't have over 200 objects in all.")
+  if ids.size > max_objects {
+    fail error.bad_request("A rotation can't have over {max_objects} objects in all.")
   }
 
   if ids.first_where(id => ids.count(other => other == id) > 1) is some(id) {

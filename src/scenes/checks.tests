@@ -100,6 +100,8 @@ test "a proposal that makes no sense is refused" {
     id = staff.add_object()
     expect staff.check([id, 99]).text_at("code") == "unknown_object"
     expect staff.check([]).status() == 400 and staff.check([id, id]).status() == 400
+    expect staff.check(List.filled_by(201, at => at + 1)).text_at("error")
+      == "object_ids: must have 1 to 200 objects"
     for last_day in ["2027-03-31", "2027-04-31", "2053-01-01"] {
       expect staff.check([id], ("2027-04-01", last_day)).status() == 400
     }
