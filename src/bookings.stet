@@ -13,6 +13,7 @@ import ./access { Curator, User }
 import ./calendar
 import ./charges { Charge }
 import ./clearance { Objection }
+import ./inspections { Inspection, inspect }
 import ./records { ObjectIds }
 import ./safety { Case, Exhibit, Settings }
 import ./schedule { Schedule, has_open_day }
@@ -38,9 +39,8 @@ fn book(curator: Curator, edit tx: Tx, new: NewDisplay) -> http.Response {
   schedule.open_hours.require_open_hours()
   require_not_past(schedule)
 
-  group = records.group(edit tx, new.object_ids.keys(), schedule)
-  case = records.case(edit tx, new.case_id, schedule)
-  objections = clearance.objections(group, case, schedule, settings)
+  Inspection { group, case, objections } =
+    inspect(edit tx, new.object_ids.keys(), new.case_id, schedule, settings)
   if not objections.is_empty() { return not_cleared(objections) }
 
   id = save(edit tx, curator, new.title, group, case, schedule, settings, rotation_id: none)

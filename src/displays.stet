@@ -12,6 +12,7 @@ import server/verbs { Verbs }
 import ./access { User }
 import ./calendar
 import ./clearance { Objection }
+import ./inspections { Inspection, inspect }
 import ./records { AssessmentsById }
 import ./safety { Settings }
 import ./schedule { Schedule }
@@ -48,11 +49,16 @@ pub fn review(edit tx: Tx, display: Display, already_read: AssessmentsById? = no
     select object_id from {access.display_objects()} where display_id = {display.id} order by object_id
     """)
 
-  schedule = display.schedule.value
-  group =
-    records.group(edit tx, object_ids, schedule, other_than: display.id, already_read: already_read)
-  case = records.case(edit tx, display.case_id, schedule, other_than: display.id)
-  objections = clearance.objections(group, case, schedule, display.settings.value)
+  Inspection { objections, .. } = inspect(
+    edit tx,
+    object_ids,
+    display.case_id,
+    display.schedule.value,
+    display.settings.value,
+    other_than: display.id,
+    already_read: already_read,
+  )
+
   Reviewed {
     display: format.Flat(display),
     object_ids,

@@ -7,7 +7,7 @@ import server/row
 import server/verbs { Verbs }
 import ./access { Curator, User }
 import ./bookings { Title }
-import ./clearance
+import ./inspections { Inspection, inspect }
 import ./planning { Plan, Turn }
 import ./records
 import ./rotation_checks { Proposal }
@@ -45,11 +45,9 @@ fn book(curator: Curator, edit tx: Tx, new: NewRotation) -> http.Response {
   var turns = List<BookedTurn>()
   for turn in plan.turns {
     dates = brief.dates_of(turn)
-    group = records.group(edit tx, turn.object_ids, dates)
-    case = records.case(edit tx, case_id, dates)
-    if not clearance.objections(group, case, dates, brief.settings).is_empty() {
-      panic("the turn was planned from the same records")
-    }
+    Inspection { group, case, objections } =
+      inspect(edit tx, turn.object_ids, case_id, dates, brief.settings)
+    if not objections.is_empty() { panic("the turn was planned from the same records") }
 
     display_id = bookings.save(edit tx, curator, new.title, group, case, dates, brief.settings, id)
     turns.push(BookedTurn { turn: format.Flat(turn), display_id })
