@@ -12,7 +12,7 @@ import ./bookings
 import ./calendar
 import ./charges
 import ./conditions { Lux, LuxHours }
-import ./displays { Display }
+import ./displays { Display, Reviewed }
 import ./safety { Settings }
 import ./schedule { Schedule }
 
@@ -29,15 +29,14 @@ fn set_lux(curator: Curator, edit tx: Tx, id: Int, wanted: Wanted) -> http.Respo
   // A review leaves out the display's own charges, so it's the same before the change as after.
   changed = Display { ..display, settings: format.Flat(Settings { ..settings, lux }) }
   reviewed = displays.review(edit tx, changed)
-  objections = reviewed.objections
+  if lux == settings.lux { return shown(reviewed) }
 
-  today = calendar.today()
-  if lux != settings.lux and schedule.last_day < today {
-    fail error.conflict("That display has ended, so its brightness stays.", code: "already_ended")
-  }
-
-  if lux > settings.lux and not objections.is_empty() { return bookings.not_cleared(objections) }
-  if lux < settings.lux {
+  (objections, today) = (reviewed.objections, calendar.today())
+  require_not_ended(schedule, today)
+  if lux > settings.lux {
+    if not objections.is_empty() { return bookings.not_cleared(objections) }
+  } else {
+    // Dimming needs no clearance, since it's a way to mend a display that has lost its own.
     if objections.any(objection => objection.reason == :case_cannot_give_lux) {
       return bookings.not_cleared(objections)
     }
@@ -45,8 +44,16 @@ fn set_lux(curator: Curator, edit tx: Tx, id: Int, wanted: Wanted) -> http.Respo
     require_unlit(schedule, today)
   }
 
-  if lux != settings.lux { save(edit tx, curator, id, schedule, lux) }
-  http.json(200, json.encode(reviewed)).any_repeat()
+  save(edit tx, curator, id, schedule, lux)
+  shown(reviewed)
+}
+
+fn shown(reviewed: Reviewed) -> http.Response { http.json(200, json.encode(reviewed)).any_repeat() }
+
+fn require_not_ended(schedule: Schedule, today: Date) {
+  if schedule.last_day < today {
+    fail error.conflict("That display has ended, so its brightness stays.", code: "already_ended")
+  }
 }
 
 // A display has one brightness for all of its days, including those that are past.
