@@ -25,13 +25,13 @@ data Closing is Json { last_day: Date }
 fn cancel_display(curator: Curator, edit tx: Tx, id: Int) {
   display = displays.find(edit tx, id)
   require_no_rotation(display)
-  cancel(edit tx, curator, id, display, calendar.today())
+  cancel(edit tx, curator, display, calendar.today())
 }
 
 fn close_display(curator: Curator, edit tx: Tx, id: Int, closing: Closing) {
   display = displays.find(edit tx, id)
   require_no_rotation(display)
-  close_early(edit tx, curator, id, display, closing.last_day, calendar.today())
+  close_early(edit tx, curator, display, closing.last_day, calendar.today())
 }
 
 fn require_no_rotation(display: Display) {
@@ -48,10 +48,7 @@ fn require_no_rotation(display: Display) {
 fn cancel_rotation(curator: Curator, edit tx: Tx, id: Int) {
   _ = rotations.find(edit tx, id)
   today = calendar.today()
-  for turn in rotations.turns(edit tx, id) {
-    display = displays.find(edit tx, turn.id)
-    cancel(edit tx, curator, turn.id, display, today)
-  }
+  for turn in rotations.turns(edit tx, id) { cancel(edit tx, curator, turn, today) }
 
   tx.must_change("delete from {access.rotations_for(curator)} where id = {id}")
 }
@@ -64,11 +61,10 @@ fn close_rotation(curator: Curator, edit tx: Tx, id: Int, closing: Closing) {
   today = calendar.today()
   for turn in rotations.turns(edit tx, id) {
     if turn.schedule.value.last_day < last_day { continue }
-    display = displays.find(edit tx, turn.id)
-    if display.schedule.value.first_day <= last_day {
-      close_early(edit tx, curator, turn.id, display, last_day, today)
+    if turn.schedule.value.first_day <= last_day {
+      close_early(edit tx, curator, turn, last_day, today)
     } else {
-      cancel(edit tx, curator, turn.id, display, today)
+      cancel(edit tx, curator, turn, today)
     }
   }
 
@@ -76,26 +72,19 @@ fn close_rotation(curator: Curator, edit tx: Tx, id: Int, closing: Closing) {
 }
 
 // ## Ending a display or a turn
-fn cancel(edit tx: Tx, curator: Curator, id: Int, display: Display, today: Date) {
+fn cancel(edit tx: Tx, curator: Curator, display: Display, today: Date) {
   if display.schedule.value.has_opened_by(today) {
     fail error.conflict("That display has opened, so close it instead.", code: "already_opened")
   }
 
-  remove(edit tx, curator, id)
+  remove(edit tx, curator, display)
 }
 
 // This needs no clearance, since it's how a display that has lost its clearance is ended.
-fn close_early(
-  edit tx: Tx,
-  curator: Curator,
-  id: Int,
-  display: Display,
-  last_day: Date,
-  today: Date,
-) {
+fn close_early(edit tx: Tx, curator: Curator, display: Display, last_day: Date, today: Date) {
   shorter = display.schedule.value.cut_short(last_day, today) else fail bad_last_day()
   final = shorter.years().last() else panic("a schedule has at least one year")
-  shorten(edit tx, curator, id, shorter.last_day, final.light_at(display.settings.value.lux))
+  shorten(edit tx, curator, display, shorter.last_day, final.light_at(display.settings.value.lux))
 }
 
 fn bad_last_day() -> error.Error {
@@ -109,12 +98,13 @@ fn bad_last_day() -> error.Error {
 // Only these take days away from a display, and the claims in main.stet say when they may.
 
 // Its objects and its light go with it, by their foreign keys.
-fn remove(edit tx: Tx, curator: Curator, id: Int) {
-  tx.must_change("delete from {access.displays_for(curator)} where id = {id}")
+fn remove(edit tx: Tx, curator: Curator, display: Display) {
+  tx.must_change("delete from {access.displays_for(curator)} where id = {display.id}")
 }
 
 // `light` is the new charge for the year of `last_day`. Earlier years keep all of their days.
-fn shorten(edit tx: Tx, curator: Curator, id: Int, last_day: Date, light: LuxHours) {
+fn shorten(edit tx: Tx, curator: Curator, display: Display, last_day: Date, light: LuxHours) {
+  id = display.id
   tx.must_change("update {access.displays_for(curator)} set last_day = {last_day} where id = {id}")
 
   charges = access.display_light_for(curator)

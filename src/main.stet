@@ -15,7 +15,7 @@ import ./accounts
 import ./calendar
 import ./database
 import ./endings
-import ./displays
+import ./displays { Display }
 import ./bookings
 import ./brightness
 import ./exposures
@@ -44,17 +44,23 @@ claim before bookings.save(_, _, _, group, case, schedule, _, _) inside db.chang
     }
 }
 
+// Says that this is the display as the transaction read it, by itself or as a rotation's turn.
+spec fn was_read(display: Display) -> Bool {
+  (last displays.find returned found and found == display)
+    or (last rotations.turns returned turns and turns.has(display))
+}
+
 // A display is only removed before its first day.
-claim before endings.remove(_, _, id) inside db.change {
-  last displays.find(_, id) returned display
+claim before endings.remove(_, _, display) inside db.change {
+  was_read(display)
     and last calendar.today returned today
     and today < display.schedule.value.first_day
 }
 
 // A display that's shortened keeps every day up to today, and is charged for the days that it
 // keeps.
-claim before endings.shorten(_, _, id, last_day, light) inside db.change {
-  last displays.find(_, id) returned display
+claim before endings.shorten(_, _, display, last_day, light) inside db.change {
+  was_read(display)
     and last calendar.today returned today
     and last_day >= today
     and display.schedule.value.cut_short(last_day, today) is some(shorter)
