@@ -2,8 +2,9 @@
 import format
 import json { Json }
 import ./clearance { Objection }
+import ./needs { Needs, are_met, are_needs_of, ids_where, needs_of, safe_by_needs }
 import ./offers { Offer }
-import ./safety { Case, Exhibit, Needs, Settings, ids_where }
+import ./safety { Case, Exhibit, Settings }
 import ./schedule { OpenYear, Schedule, lists_years }
 import ./separations { Separation }
 import ./split { Part }
@@ -58,7 +59,7 @@ spec fn is_safely_placed(
 
 pub fn advise(group: [Exhibit], cases: [Case], schedule: Schedule) -> Advice {
   claim result.suitable_cases == offers.suitable(group, cases, schedule)
-  claim result.separations == separations.among(safety.needs_of(group, schedule))
+  claim result.separations == separations.among(needs_of(group, schedule))
   claim lists_years(result.open_hours, schedule)
   claim (result.suggested_split is none) == not result.suitable_cases.is_empty()
 
@@ -67,7 +68,7 @@ pub fn advise(group: [Exhibit], cases: [Case], schedule: Schedule) -> Advice {
     every placed in suggested.groups { is_safely_placed(placed, group, cases, schedule) }
   }
 
-  all = safety.needs_of(group, schedule)
+  all = needs_of(group, schedule)
   unassessed = group.filter(exhibit => exhibit.assessment is none).map(exhibit => exhibit.id)
   held_back = clearance.about(:not_assessed, unassessed)
     + clearance.about(:object_booked, ids_where(all, needs => needs.is_booked))
@@ -98,7 +99,7 @@ pub fn advise(group: [Exhibit], cases: [Case], schedule: Schedule) -> Advice {
 }
 
 fn suggest_split(group: [Exhibit], all: [Needs], cases: [Case], schedule: Schedule) -> Split {
-  proved require safety.are_needs_of(all, group, schedule)
+  proved require are_needs_of(all, group, schedule)
   claim if has_unique_ids(group) {
     every placed in result.groups { is_safely_placed(placed, group, cases, schedule) }
   }
@@ -139,17 +140,16 @@ proof fn part_is_safe(
   cases: [Case],
   schedule: Schedule,
 ) {
-  require has_unique_ids(group), safety.are_needs_of(all, group, schedule)
+  require has_unique_ids(group), are_needs_of(all, group, schedule)
   require split.is_drawn_from(part, all, cases), reports(placed, part)
   claim is_safely_placed(placed, group, cases, schedule)
 
   named = named_by(placed, group)
-  prove safety.are_needs_of(part.members, named, schedule)
+  prove are_needs_of(part.members, named, schedule)
   prove every settings: Settings {
     safety.is_safe(named, part.case, schedule, settings)
-      == (safety.can_provide(part.case, settings)
-        and safety.are_met(part.members, part.case, settings))
+      == (safety.can_provide(part.case, settings) and are_met(part.members, part.case, settings))
   } by {
-    safety.safe_by_needs(named, part.members, part.case, schedule, settings)
+    safe_by_needs(named, part.members, part.case, schedule, settings)
   }
 }

@@ -1,7 +1,8 @@
 // Decides whether a group may be shown in one case, at settings that someone has chosen.
 import json { Json }
 import ./harms { Harms, are_harms_of, find_harms }
-import ./safety { Case, Exhibit, Needs, Settings, ids_where, is_safe, lies_within }
+import ./needs { Needs, ids_where, needs_of, safe_by_needs }
+import ./safety { Case, Exhibit, Settings, is_safe, lies_within }
 import ./schedule { Schedule }
 
 pub type Reason =
@@ -51,9 +52,9 @@ pub fn objections_given(
   proved require are_harms_of(found, group, case)
   claim result.is_empty() == is_safe(group, case, schedule, settings)
 
-  all = safety.needs_of(group, schedule)
+  all = needs_of(group, schedule)
   unassessed = group.filter(exhibit => exhibit.assessment is none).map(exhibit => exhibit.id)
-  proof safety.safe_by_needs(group, all, case, schedule, settings)
+  proof safe_by_needs(group, all, case, schedule, settings)
   about(:not_assessed, unassessed)
     + risks_to(all, settings)
     + about(:harmed_by_another_object, found.by_others)

@@ -2,7 +2,8 @@
 import json { Json }
 import ./clearance { Objection }
 import ./conditions { Humidity, Lighting, Lux, Percent }
-import ./safety { Case, Exhibit, Needs, Settings, are_met, can_provide, is_safe, lies_within }
+import ./needs { Brightest, Needs, are_met, ids_where, needs_of, safe_by_needs }
+import ./safety { Case, Exhibit, Settings, can_provide, is_safe, lies_within }
 import ./schedule { Schedule }
 
 // The widest humidity range that the case may have, and each brightness that it may be lit at.
@@ -47,7 +48,7 @@ pub fn suitable(group: [Exhibit], cases: [Case], schedule: Schedule) -> List<Off
     }
   }
 
-  all = safety.needs_of(group, schedule)
+  all = needs_of(group, schedule)
   can_share = group.all(exhibit => exhibit.assessment is not none)
     and all.all(needs => all.all(other => not needs.must_avoid(other)))
 
@@ -65,7 +66,7 @@ pub fn suitable(group: [Exhibit], cases: [Case], schedule: Schedule) -> List<Off
       is_safe(group, case, schedule, settings)
         == (can_share and can_provide(case, settings) and are_met(all, case, settings))
     } by {
-      safety.safe_by_needs(group, all, case, schedule, settings)
+      safe_by_needs(group, all, case, schedule, settings)
     }
 
     if can_share and offer_for(all, case) is some(offer) { offers.push(offer) }
@@ -114,8 +115,8 @@ pub fn obstacles(all: [Needs], case: Case) -> List<Objection> {
   if not can.is_in_service { found.push(Objection { reason: :case_out_of_service }) }
   if case.is_booked { found.push(Objection { reason: :case_booked }) }
 
-  fading = safety.ids_where(all, needs => needs.brightest < can.lux.min)
-  harmed = safety.ids_where(all, needs => needs.must_avoid_case(case))
+  fading = ids_where(all, needs => needs.brightest < can.lux.min)
+  harmed = ids_where(all, needs => needs.must_avoid_case(case))
   found
     + clearance.about(:humidity_unsuitable, cramped_in(all, case))
     + clearance.about(:light_allowance_exceeded, fading)
@@ -136,14 +137,14 @@ fn cramped_in(all: [Needs], case: Case) -> List<Int> {
     dampest = min(dampest, range.max)
   }
 
-  safety.ids_where(all, needs => {
+  ids_where(all, needs => {
     range = needs.assessment.humidity
     range.overlap(held) < span or range.max - driest < span or dampest - range.min < span
   })
 }
 
 // If the ranges have nothing in common, `driest` is above `dampest`.
-data Limits { driest: Percent, dampest: Percent, brightest: safety.Brightest }
+data Limits { driest: Percent, dampest: Percent, brightest: Brightest }
 
 fn limits_in(all: [Needs], case: Case) -> Limits {
   claim are_tightest(result, all, case)

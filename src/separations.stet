@@ -1,7 +1,7 @@
 // Finds the objects that can't be together in any case.
 import json { Json }
 import ./conditions { Material }
-import ./safety { Needs }
+import ./needs { Needs, ids_where }
 
 pub type Cause = needs_drier_air | harmed_by_materials
 pub Cause is Json
@@ -62,13 +62,12 @@ fn of_one(needs: Needs, all: [Needs]) -> List<Separation> {
   claim every separation in result { is_justified(separation, needs, all) }
 
   var found = List<Separation>()
-  damper =
-    safety.ids_where(all, other => needs.assessment.humidity.max < other.assessment.humidity.min)
+  damper = ids_where(all, other => needs.assessment.humidity.max < other.assessment.humidity.min)
   if not damper.is_empty() {
     found.push(Separation { object_id: needs.id, apart_from: damper, cause: :needs_drier_air })
   }
 
-  harmful = safety.ids_where(all, other => needs.must_avoid(other))
+  harmful = ids_where(all, other => needs.must_avoid(other))
   if not harmful.is_empty() {
     materials = harmful_materials(needs, all)
     found.push(Separation {

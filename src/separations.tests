@@ -1,9 +1,8 @@
+import ./needs { needs_of }
 import ./safety { Exhibit }
 import ./samples { humidity, hundred_hours, object }
 
-fn separated(group: [Exhibit]) -> List<Separation> {
-  among(safety.needs_of(group, hundred_hours()))
-}
+fn separated(group: [Exhibit]) -> List<Separation> { among(needs_of(group, hundred_hours())) }
 
 test "objects whose ranges don't meet are separated, and one that suits both isn't" {
   group = [object(1, humidity(51, 60)), object(2, humidity(20, 50)), object(3, humidity(50, 51))]

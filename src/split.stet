@@ -1,7 +1,8 @@
 // Suggests how to divide a group that no one case suits. Finding the fewest cases is as hard as
 // coloring a graph, so this takes the first fit, and another division may be better.
+import ./needs { Needs, get_along }
 import ./offers { Offer, offer_for }
-import ./safety { Case, Needs, get_along }
+import ./safety { Case }
 
 // Some objects that can share a case, and what that case offers them.
 pub type Part {

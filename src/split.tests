@@ -1,9 +1,10 @@
+import ./needs { needs_of }
 import ./clearance
 import ./safety { Exhibit, Settings }
 import ./samples { case, humidity, hundred_hours, object }
 
 fn divided(group: [Exhibit], cases: [Case]) -> Text {
-  divide(safety.needs_of(group, hundred_hours()), cases)
+  divide(needs_of(group, hundred_hours()), cases)
     .map(part => "{part.members.map(needs => needs.id).sorted()} in {part.case.id}")
     .join(", ")
 }
@@ -30,7 +31,7 @@ test "every part can be booked, and shares no case or object with another" (
 ) {
   exhibits = group.exhibits()
   var cases_used = Set<Int>(), objects_placed = Set<Int>()
-  for part in divide(safety.needs_of(exhibits, hundred_hours()), cases.list()) {
+  for part in divide(needs_of(exhibits, hundred_hours()), cases.list()) {
     expect cases_used.add(part.case.id)
     for needs in part.members { expect objects_placed.add(needs.id) }
 

@@ -1,3 +1,5 @@
+import time { Year }
+import ./safety { LightUsed }
 import ./samples { dates, hundred_hours, object, unassessed }
 
 fn brightest(exhibit: Exhibit, schedule: Schedule = hundred_hours()) -> Int {
