@@ -69,8 +69,7 @@ pub fn advise(group: [Exhibit], cases: [Case], schedule: Schedule) -> Advice {
   }
 
   all = needs_of(group, schedule)
-  unassessed = group.filter(exhibit => exhibit.assessment is none).map(exhibit => exhibit.id)
-  held_back = clearance.about(:not_assessed, unassessed)
+  held_back = clearance.about_unassessed(group)
     + clearance.about(:object_booked, ids_where(all, needs => needs.is_booked))
     + clearance.about(:light_allowance_exceeded, ids_where(all, needs => needs.brightest == 0))
 

@@ -53,13 +53,17 @@ pub fn objections_given(
   claim result.is_empty() == is_safe(group, case, schedule, settings)
 
   all = needs_of(group, schedule)
-  unassessed = group.filter(exhibit => exhibit.assessment is none).map(exhibit => exhibit.id)
   proof safe_by_needs(group, all, case, schedule, settings)
-  about(:not_assessed, unassessed)
+  about_unassessed(group)
     + risks_to(all, settings)
     + about(:harmed_by_another_object, found.by_others)
     + about(:harmed_by_case, found.by_case)
     + faults_of(case, settings).map(reason => Objection { reason })
+}
+
+pub fn about_unassessed(group: [Exhibit]) -> List<Objection> {
+  unassessed = group.filter(exhibit => exhibit.assessment is none)
+  about(:not_assessed, unassessed.map(exhibit => exhibit.id))
 }
 
 fn risks_to(all: [Needs], settings: Settings) -> List<Objection> {

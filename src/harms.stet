@@ -1,5 +1,5 @@
 // Finds the objects that a material in their case would harm. That doesn't depend on the dates.
-import ./conditions { Material }
+import ./conditions { Assessment, Material }
 import ./safety { Case, Exhibit, is_harmed_by }
 
 // The ids of those that another object would harm, and of those that the case itself would.
@@ -28,18 +28,21 @@ pub fn find_harms(group: [Exhibit], case: Case) -> Harms {
       every other in group { not is_harmed_by(done, other) }
     }
 
-    invariant by_case.is_empty() == every done in group[..at] { not must_avoid_case(done, case) }
+    invariant by_case.is_empty() == every done in group[..at] {
+      if done.assessment is some(assessment) { not must_avoid_case(assessment, case) }
+    }
 
     if is_harmed(exhibit, made_of, group) { by_others.push(exhibit.id) }
-    if must_avoid_case(exhibit, case) { by_case.push(exhibit.id) }
+    if exhibit.assessment is some(assessment) and must_avoid_case(assessment, case) {
+      by_case.push(exhibit.id)
+    }
   }
 
   Harms { by_others, by_case }
 }
 
-fn must_avoid_case(exhibit: Exhibit, case: Case) -> Bool {
-  exhibit.assessment is some(assessment)
-    and assessment.keep_away_from.has_any(case.capability.made_of)
+pub fn must_avoid_case(assessment: Assessment, case: Case) -> Bool {
+  assessment.keep_away_from.has_any(case.capability.made_of)
 }
 
 // `made_of` has the ids of those in the group that are made of each material.

@@ -1,6 +1,7 @@
 // What each assessed object needs of a case on a proposal's dates. The code that advises and clears
 // works from these, and `safe_by_needs` shows that they come to the same as safety.stet's rules.
 import ./conditions { Assessment, Lux }
+import ./harms { must_avoid_case }
 import ./safety {
   Case, Exhibit, Settings, can_provide, is_allowed, is_safe, is_within_allowance, lies_within,
 }
@@ -85,10 +86,6 @@ pub fn Needs.must_avoid(self, other: Needs) -> Bool {
   @id != other.id and @assessment.keep_away_from.has_any(other.assessment.made_of)
 }
 
-pub fn Needs.must_avoid_case(self, case: Case) -> Bool {
-  @assessment.keep_away_from.has_any(case.capability.made_of)
-}
-
 pub fn ids_where(all: [Needs], is_wanted: fn(Needs) -> Bool) -> List<Int> {
   all.filter_map(needs => if is_wanted(needs) { needs.id } else { none })
 }
@@ -99,7 +96,7 @@ pub spec fn are_met(all: [Needs], case: Case, settings: Settings) -> Bool {
     not needs.is_booked
       and lies_within(settings.humidity, needs.assessment.humidity)
       and settings.lux <= needs.brightest
-      and not needs.must_avoid_case(case)
+      and not must_avoid_case(needs.assessment, case)
   }
 }
 

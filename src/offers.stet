@@ -2,6 +2,7 @@
 import json { Json }
 import ./clearance { Objection }
 import ./conditions { Humidity, Lighting, Lux, Percent }
+import ./harms { must_avoid_case }
 import ./needs { Brightest, Needs, are_met, ids_where, needs_of, safe_by_needs }
 import ./safety { Case, Exhibit, Settings, can_provide, is_safe, lies_within }
 import ./schedule { Schedule }
@@ -98,7 +99,7 @@ pub fn offer_for(all: [Needs], case: Case) -> Offer? {
     return none
   }
 
-  if all.any(needs => needs.is_booked or needs.must_avoid_case(case)) { return none }
+  if all.any(needs => needs.is_booked or must_avoid_case(needs.assessment, case)) { return none }
 
   Offer {
     case_id: case.id,
@@ -116,7 +117,7 @@ pub fn obstacles(all: [Needs], case: Case) -> List<Objection> {
   if case.is_booked { found.push(Objection { reason: :case_booked }) }
 
   fading = ids_where(all, needs => needs.brightest < can.lux.min)
-  harmed = ids_where(all, needs => needs.must_avoid_case(case))
+  harmed = ids_where(all, needs => must_avoid_case(needs.assessment, case))
   found
     + clearance.about(:humidity_unsuitable, cramped_in(all, case))
     + clearance.about(:light_allowance_exceeded, fading)

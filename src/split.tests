@@ -1,5 +1,5 @@
-import ./needs { needs_of }
 import ./clearance
+import ./needs { needs_of }
 import ./safety { Exhibit, Settings }
 import ./samples { case, humidity, hundred_hours, object }
 
