@@ -9,7 +9,7 @@ import server/owned
 import server/row
 import server/verbs { Verbs }
 import ./access { Conservator, User }
-import ./conditions { Capability, Humidity, Lighting, Materials, Percent }
+import ./conditions { Capability }
 import ./materials
 import ./names { PlainName }
 

@@ -1,6 +1,7 @@
 // The measures that conservators record: humidity, light and materials.
 import json { Json }
 import sql { Row }
+import ./names { Material }
 
 // ## Humidity
 pub type Percent = Int where 0 <= it <= 100
@@ -40,8 +41,6 @@ pub type LuxHours = Decimal(2)
 pub type Dose = LuxHours where 0 <= it <= 1_000_000_000
 
 // ## Materials
-// A name from the museum's list of materials.
-pub type Material = Text where 1 <= it.char_count() <= 60
 pub type Materials = Set<Material> where it.size <= 50
 
 // ## Assessments

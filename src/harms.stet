@@ -1,5 +1,6 @@
 // Finds the objects that a material in their case would harm. That doesn't depend on the dates.
-import ./conditions { Assessment, Material }
+import ./conditions { Assessment }
+import ./names { Material }
 import ./safety { Case, Exhibit, is_harmed_by }
 
 // The ids of those that another object would harm, and of those that the case itself would.

@@ -8,8 +8,8 @@ import server/http { SignedIn }
 import server/owned
 import server/verbs { Verbs }
 import ./access { Conservator, User }
-import ./conditions { Material, Materials }
-import ./names { PlainName }
+import ./conditions { Materials }
+import ./names { Material, ProposedMaterial }
 
 pub fn add_routes(edit router: http.Router<User>) {
   router.read("GET /materials", list_materials)
@@ -22,21 +22,13 @@ fn list_materials(_: SignedIn<User>, paging: owned.Wanted<1000>) -> Page<Listed>
   db.page<Listed>(access.materials(), "name", paging.page())
 }
 
-type NewName = PlainName where Material.of(it) is not none, "must have 1 to 60 characters"
-
-data NewMaterial is Json { name: NewName }
+data NewMaterial is Json { name: ProposedMaterial }
 
 // Adding one that's already on the list changes nothing.
 fn add_material(conservator: Conservator, edit tx: Tx, new: NewMaterial) {
-  if new.name != names.folded(new.name) {
-    fail error.with_field(
-      error.bad_request("must be in lower case, with ss for ß, σ for ς and no ligatures"),
-      "name",
-    )
-  }
-
+  name = names.new_material(new.name, "name")
   tx.execute("""
-    insert into {access.materials_for(conservator)} (name) values ({new.name})
+    insert into {access.materials_for(conservator)} (name) values ({name})
     on conflict do nothing
     """)
 }

@@ -1,6 +1,8 @@
 // The names that tell objects, materials and cases apart.
+import error
 import unicode
 
+// ## Any name
 // Text that's pasted from a document often has characters that can't be seen. If those made a name
 // new, an object could get a second allowance, or be kept from one "wool" and shown with another.
 pub type PlainName = Text
@@ -26,7 +28,7 @@ const blanks: List<Char> = [
 
 // Returns it in lower case, with ss for ß, σ for ς and its ligatures spelled out. `name_key` spells
 // out all of the Latin ones but these five. NFKC of the whole name would also turn m² into m2.
-pub fn folded(name: Str) -> Text {
+fn folded(name: Str) -> Text {
   var spelling = unicode.name_key(name)
   for ligature in ["ĳ", "ǆ", "ǉ", "ǌ", "ǳ"] {
     spelling = spelling.replace(ligature, unicode.nfkc(ligature))
@@ -35,11 +37,35 @@ pub fn folded(name: Str) -> Text {
   spelling
 }
 
+// ## Materials
+// A name on the museum's list of materials. It has only a length, since the list may have names
+// from before there were rules on their spelling.
+pub type Material = Text where 1 <= it.char_count() <= 60
+
+// A new material has to be plain, have a Material's length and be folded. This tests the first two
+// as a request is read, and `new_material` tests the last. If that were a `where` too, it would be
+// reported ahead of the request's other faults, such as an unknown field.
+pub type ProposedMaterial = PlainName
+  where Material.of(it) is not none, "must have 1 to 60 characters"
+
+// Returns the name to put on the list, or fails with a 400 about `field`.
+pub fn new_material(name: ProposedMaterial, field: Str) -> Material {
+  if name != folded(name) {
+    refusal = error.bad_request("must be in lower case, with ss for ß, σ for ς and no ligatures")
+    fail error.with_field(refusal, field)
+  }
+
+  name
+}
+
+// ## Accession numbers
 // Two accession numbers are the same if they have the same key. Turkish pairs ı with I and i with
 // İ, so all four are one letter here. Folding leaves ı alone, and makes İ an i with a second dot.
 pub fn number_key(number: Str) -> Text {
   var key = "", is_on_i = false
   for char in unicode.nfd(folded(number)).replace("ı", "i").chars {
+    // An accent leaves `is_on_i` as it was, since the second dot needn't come straight after its i.
+    // NFD puts a mark below first, so İ with a dot below is an i, that dot and then the one above.
     if unicode.category(char) != :nonspacing_mark { is_on_i = char == 'i' }
     if not (is_on_i and char == dot_above) { key.push_char(char) }
   }

@@ -2,7 +2,8 @@
 import json
 import time { Date }
 import ./clearance { Objection }
-import ./conditions { Assessment, Capability, Dose, Humidity, Lighting, Lux, Material, Percent }
+import ./conditions { Assessment, Capability, Dose, Humidity, Lighting, Lux, Percent }
+import ./names { Material }
 import ./safety { Case, Exhibit }
 import ./schedule { Schedule, Week }
 

@@ -1,6 +1,6 @@
 // Finds the objects that can't be together in any case.
 import json { Json }
-import ./conditions { Material }
+import ./names { Material }
 import ./needs { Needs, ids_where }
 
 pub type Cause = needs_drier_air | harmed_by_materials

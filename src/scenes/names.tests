@@ -162,6 +162,16 @@ test "a material that's refused in lower case is told how to be spelled" {
   })
 }
 
+test "a material in capitals is only told so once the rest of the request is right" {
+  with_server(() => {
+    con = hire("con", :conservator)
+    expect refusal(con.post("/materials", `{"name":"Wool","kind":"fiber"}`)) == "400 unknown_name"
+    expect add_material(con, "X".repeat(61)).text_at("error")
+      == "name: must have 1 to 60 characters"
+    expect add_material(con, "Wool").text_at("field") == "name"
+  })
+}
+
 // ## Ligatures
 test "ĳ and its like are refused in a material, and are two letters in an accession number" {
   with_server(() => {
