@@ -357,8 +357,8 @@ pub Migrations is db.Schema {
       "new.lux = old.lux or old.last_day >= (now() at time zone 'UTC' - interval '12 hours')::date",
     ),
 
-    // A copy of an earlier build may still be serving after objects.update_keys has run. This keeps
-    // it from storing a key that names.number_key would have folded further.
+    // A copy of an earlier build may still be serving after stored_keys.update_keys has run. These
+    // two keep it from storing a key that names.number_key would have folded further.
     db_rules.on_insert(
       "number_key_is_folded",
       "object",

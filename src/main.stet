@@ -31,6 +31,7 @@ import ./rotation_checks
 import ./rotations
 import ./safety { Settings }
 import ./schedule { hours_shown }
+import ./stored_keys
 
 // ## Rules for every route
 // A booking is cleared on records that its own transaction read for its own dates, with no display
@@ -131,7 +132,7 @@ claim never uses access.rotations_for except [
 ]
 
 // Only the update of stored keys may write to the objects without a caller.
-claim never uses access.objects_to_rekey except [objects.update_keys]
+claim never uses access.objects_to_rekey except [stored_keys.update_keys]
 
 // Only the list of an object's exposures is given the void ones.
 claim never uses access.exposures_with_void except [access.exposures, exposures.list_exposures]
@@ -181,7 +182,7 @@ fn main() {
   // handler has checked is still true when it commits.
   var opened = db.open_from_settings(db.all_serializable(), plain: db.plain_of<database.Migrations>)
   opened.migrate<database.Migrations>()
-  with Db = opened { objects.update_keys() }
+  with Db = opened { stored_keys.update_keys() }
 
   // Up to four cores serve requests. They share what's created above, and the database's
   // connections. Each has its own copy of anything that's created inside this call
