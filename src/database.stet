@@ -1,4 +1,26 @@
 // The tables. `stet test` checks every statement in the program against them.
+//
+// The steps are a history, so three of their rules have since been dropped, and are marked so.
+// These are the rules in force, besides the keys and the checks on a column's range. A charge is a
+// row of exposure that belongs to a display, and an entry is one that a conservator made.
+//
+// - Nothing is booked twice for a day: case_booked_once and object_booked_once.
+// - A display has one exact charge for each object and year: exposure_by_display,
+//   charge_is_for_member, charge_is_exact, display_is_charged, charge_is_not_moved and
+//   charge_is_not_void.
+// - A charge fits the allowance when it's added or raised: charge_within_allowance and
+//   charge_rises_within_allowance.
+// - A display keeps its objects and what it has shown: member_stays, member_is_fixed,
+//   opened_display_stays, schedule_only_shortens, lit_display_is_not_dimmed and
+//   ended_display_keeps_lux.
+// - An entry stays on record: entry_stays, entry_is_only_voided and void_is_signed.
+// - Each day of a rotation has one turn: rotation_is_covered.
+// - An accession number is registered once: object_by_number, add_number_key's unique key,
+//   number_key_is_folded and number_key_has_no_ligature.
+// - The first admin's token isn't stored: first_admin_has_no_token.
+//
+// The database doesn't know the museum's zone. So a rule about the past only protects the days that
+// have begun everywhere, as they have twelve hours behind UTC.
 import server/db
 import server/db_rules
 import server/idempotency_sql
@@ -7,7 +29,8 @@ pub type Migrations {}
 
 // At startup the server runs any of these that it hasn't run before. To change a table, add a step
 // at the end, and never edit one that has run. For a rule that spans rows, such as a total, add a
-// step from server/db_rules (`stet doc SQL-RULES.checked`).
+// step from server/db_rules (`stet doc SQL-RULES.checked`). To replace a rule, add the new one
+// before dropping the old, so that there's no gap, and bring the list above up to date.
 pub Migrations is db.Schema {
   // No statement may name a table, a view or a function of the database's own.
   plain = some([])
@@ -125,8 +148,7 @@ pub Migrations is db.Schema {
         """,
     ),
 
-    // This backs up the check in bookings.stet. It also refuses an object with no assessment, whose
-    // allowance is null. It isn't an `always`, since a conservator may lower an allowance later.
+    // DROPPED below, in favor of charge_within_allowance.
     db_rules.on_insert(
       "display_within_allowance",
       "exposure",
@@ -178,13 +200,14 @@ pub Migrations is db.Schema {
         """,
     ),
 
-    // These back up the claims in main.stet. The database doesn't know the museum's zone, so it
-    // only protects the days that have begun everywhere, as they have twelve hours behind UTC.
+    // A display can only be deleted before its first day. This backs up a claim in main.stet.
     db_rules.on_delete(
       "opened_display_stays",
       "display",
       "old.first_day > (now() at time zone 'UTC' - interval '12 hours')::date",
     ),
+
+    // DROPPED below, in favor of schedule_only_shortens and lit_display_is_not_dimmed.
     db_rules.on_update(
       "display_only_shortens",
       "display",
@@ -196,6 +219,8 @@ pub Migrations is db.Schema {
         and new.last_day >= least(old.last_day, (now() at time zone 'UTC' - interval '12 hours')::date)
         """,
     ),
+
+    // With these two, an object only leaves a display when the whole display is deleted.
     db_rules.on_delete(
       "member_stays",
       "display_object",
@@ -207,7 +232,7 @@ pub Migrations is db.Schema {
       "(new.display_id, new.object_id) = (old.display_id, old.object_id)",
     ),
 
-    // So only an insert can add to a display's light, and the allowance's rule sees it all.
+    // DROPPED below, in favor of charge_is_not_moved and charge_rises_within_allowance.
     db_rules.on_update(
       "charge_only_falls",
       "exposure",
@@ -243,7 +268,10 @@ pub Migrations is db.Schema {
         """,
     ).block_rollback(),
 
-    // This is display_within_allowance, less the void entries. It comes first, to leave no gap.
+    // A new charge, with the object's other light in that year that isn't void, has to fit its
+    // allowance. This backs up the check in bookings.stet. It also refuses an object with no
+    // assessment, whose allowance is null. It isn't an `always`, since a conservator may lower an
+    // allowance later.
     db_rules.on_insert(
       "charge_within_allowance",
       "exposure",
@@ -300,8 +328,8 @@ pub Migrations is db.Schema {
         """,
     ),
 
-    // These two are display_only_shortens, except that the lux may change. It may only fall while
-    // every day that has begun was a closed one, and the first seven are enough to tell that.
+    // A display keeps its first day and its hours. Its last day may only come earlier, and only by
+    // days that haven't begun.
     db_rules.on_update(
       "schedule_only_shortens",
       "display",
@@ -313,6 +341,9 @@ pub Migrations is db.Schema {
         and new.last_day >= least(old.last_day, (now() at time zone 'UTC' - interval '12 hours')::date)
         """,
     ),
+
+    // A display's lux may only fall while every day of it that has begun was a closed one. The
+    // first seven are enough to tell that.
     db_rules.on_update(
       "lit_display_is_not_dimmed",
       "display",
@@ -327,7 +358,7 @@ pub Migrations is db.Schema {
     ),
     db_rules.drop("display_only_shortens"),
 
-    // These two are charge_only_falls, except that a charge may rise as far as a new one could.
+    // A charge keeps its display, its object and its year, and an entry can't become a charge.
     db_rules.on_update(
       "charge_is_not_moved",
       "exposure",
@@ -336,6 +367,8 @@ pub Migrations is db.Schema {
         or (new.display_id, new.object_id, new.year) = (old.display_id, old.object_id, old.year)
         """,
     ),
+
+    // A charge may always fall. One that rises has to fit the allowance, as a new one does.
     db_rules.on_update(
       "charge_rises_within_allowance",
       "exposure",
@@ -350,7 +383,8 @@ pub Migrations is db.Schema {
     ),
     db_rules.drop("charge_only_falls"),
 
-    // Its days are fixed by then too, so charge_is_exact keeps its light as it is.
+    // A display that has ended keeps its lux. Its days are fixed by then too, so charge_is_exact
+    // keeps its light as it is.
     db_rules.on_update(
       "ended_display_keeps_lux",
       "display",
